@@ -13,3 +13,8 @@
 5. Each circle is a real one: its people point at their favorite remaining items, and each item at its holder or else the first person in priority.
 6. Every choice that someone missed is explained by the earlier trade that took it.
 7. A market that contradicts itself is refused, and every other market is accepted.
+
+## Other rules
+- Names are compared byte for byte, so "Attic" and "attic" are two items. A person and an item may share a name.
+- All of a ranking is checked, including the part below the item that's held, which can't affect the outcome.
+- A market with several problems is refused for the first that's found: among the items, then the people, their holdings, their rankings and the priority order.

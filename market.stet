@@ -1,0 +1,112 @@
+// What a caller supplies, and the check that it doesn't contradict itself.
+
+pub data Person {
+  name: Text,
+  // The item that they bring. A newcomer has none.
+  holds: Text? = none,
+  // The items that they'd accept, best first. If this leaves out the one that they hold, that
+  // comes after the rest.
+  ranking: List<Text>,
+}
+
+pub data Market {
+  // Every item, whether it's held or vacant.
+  items: List<Text>,
+  people: List<Person>,
+  // Everyone's name, in the order in which they may claim vacant items.
+  priority: List<Text>,
+}
+
+// Why a market was refused. Carrying on would mean guessing who holds or wants what.
+pub type Problem =
+  | repeated_item(item: Text)
+  | repeated_person(person: Text)
+  | holds_unknown_item(person: Text, item: Text)
+  | two_holders(item: Text, first: Text, second: Text)
+  | ranks_unknown_item(person: Text, item: Text)
+  | ranks_item_twice(person: Text, item: Text)
+  | unknown_in_priority(person: Text)
+  | repeated_in_priority(person: Text)
+  | missing_from_priority(person: Text)
+
+Problem is Shown {
+  fn text(self) -> Text {
+    match self {
+      :repeated_item(item) => "{item} is listed twice among the items"
+      :repeated_person(person) => "{person} is listed twice among the people"
+      :holds_unknown_item(person, item) => "{person} holds {item}, which isn't among the items"
+      :two_holders(item, first, second) => "{item} is held by both {first} and {second}"
+      :ranks_unknown_item(person, item) => "{person} ranks {item}, which isn't among the items"
+      :ranks_item_twice(person, item) => "{person} ranks {item} twice"
+      :unknown_in_priority(person) => "{person} is in the priority order, but not among the people"
+      :repeated_in_priority(person) => "{person} is in the priority order twice"
+      :missing_from_priority(person) => "{person} is missing from the priority order"
+    }
+  }
+}
+
+// A checked market's holders and priority order, with each person as a position in its `people`.
+internal data Roster { holders: Map<Text, Size>, priority: List<Size> }
+
+// Checks a market, and fails with the first problem that it finds.
+internal fn check(market: Market) -> Roster fails Problem {
+  items = item_set(market.items)
+  positions = positions_by_name(market.people)
+  holders = holders_by_item(market.people, items)
+  for person in market.people { check_ranking(person, items) }
+  Roster { holders, priority: priority_positions(market, positions) }
+}
+
+fn item_set(items: [Text]) -> Set<Text> fails Problem {
+  var seen = Set<Text>()
+  for item in items {
+    if not seen.add(item) { fail :repeated_item(item) }
+  }
+
+  seen
+}
+
+fn positions_by_name(people: [Person]) -> Map<Text, Size> fails Problem {
+  var positions = Map<Text, Size>()
+  for position, person in people {
+    if positions.has(person.name) { fail :repeated_person(person.name) }
+    positions[person.name] = position
+  }
+
+  positions
+}
+
+fn holders_by_item(people: [Person], items: Set<Text>) -> Map<Text, Size> fails Problem {
+  var holders = Map<Text, Size>()
+  for position, person in people {
+    item = person.holds else continue
+    if not items.has(item) { fail :holds_unknown_item(person.name, item) }
+    if holders.get(item) is some(first) { fail :two_holders(item, people[first].name, person.name) }
+    holders[item] = position
+  }
+
+  holders
+}
+
+fn check_ranking(person: Person, items: Set<Text>) fails Problem {
+  var seen = Set<Str>()
+  for item in person.ranking {
+    if not items.has(item) { fail :ranks_unknown_item(person.name, item) }
+    if not seen.add(item) { fail :ranks_item_twice(person.name, item) }
+  }
+}
+
+fn priority_positions(market: Market, positions: Map<Text, Size>) -> List<Size> fails Problem {
+  var order = List<Size>(), seen = Set<Text>()
+  for name in market.priority {
+    position = positions.get(name) else fail :unknown_in_priority(name)
+    if not seen.add(name) { fail :repeated_in_priority(name) }
+    order.push(position)
+  }
+
+  for person in market.people {
+    if not seen.has(person.name) { fail :missing_from_priority(person.name) }
+  }
+
+  order
+}
