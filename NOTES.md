@@ -18,3 +18,6 @@
 - Names are compared byte for byte, so "Attic" and "attic" are two items. A person and an item may share a name.
 - All of a ranking is checked, including the part below the item that's held, which can't affect the outcome.
 - A market with several problems is refused for the first that's found: among the items, then the people, their holdings, their rankings and the priority order.
+- An item that its holder leaves behind is vacant from then on. Only an item that nobody takes is in `vacant`, in the order of the market's items.
+- Keeping your item, or claiming a vacant one outright, is a circle of one. A newcomer who gets nothing is in no circle.
+- A circle's trades begin with the person at whom the pointers from the first in priority entered it.

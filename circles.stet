@@ -1,10 +1,34 @@
 // Reassigns items that people already hold, such as offices, lockers or shifts, by top trading
 // cycles. There may be vacant items and newcomers too.
+//
+// Each person points at their favorite remaining item. Each item points at its holder, or if it has
+// none left in the market, at the first person in priority. The people in a circle get the items
+// that they point at and leave, and this repeats until nobody is pointing.
 
 pub module
 
 import ./market as markets
+import ./outcome as outcomes
+import ./search
 
 pub type Market = markets.Market
 pub type Person = markets.Person
 pub type Problem = markets.Problem
+
+pub type Outcome = outcomes.Outcome
+pub type Circle = outcomes.Circle
+pub type Trade = outcomes.Trade
+pub type Right = outcomes.Right
+
+// Trades until nobody has anything left to point at. It only fails if the market contradicts
+// itself.
+pub fn reassign(market: Market) -> Outcome fails Problem {
+  ledger = search.trade_all(market, markets.check(market))
+  var holdings = Map<Text, Text>()
+  for person in market.people {
+    if ledger.by_person.get(person.name) is some(trade) { holdings[person.name] = trade.item }
+  }
+
+  vacant = market.items.filter(item => not ledger.by_item.has(item))
+  Outcome { holdings, circles: ledger.circles, vacant }
+}

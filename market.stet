@@ -9,6 +9,13 @@ pub data Person {
   ranking: List<Text>,
 }
 
+// Returns the item that a person wants once `missed` better ones are gone, or none if there's
+// nothing more that they'd accept.
+internal fn Person.choice(self, missed: Size) -> Str? {
+  if missed < @ranking.size { return @ranking[missed] }
+  if missed == @ranking.size and @holds is some(item) { item } else { none }
+}
+
 pub data Market {
   // Every item, whether it's held or vacant.
   items: List<Text>,

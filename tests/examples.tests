@@ -1,0 +1,82 @@
+// Markets that were worked out by hand.
+import circles { Market, Outcome, Person, Trade, reassign }
+
+fn holder(name: Str, item: Str, ranking: Str) -> Person {
+  Person { name, holds: item, ranking: names(ranking) }
+}
+
+fn newcomer(name: Str, ranking: Str) -> Person { Person { name, ranking: names(ranking) } }
+
+fn names(words: Str) -> List<Text> { words.words().map(word => "{word}") }
+
+fn outcome_of(items: Str, take people: List<Person>, priority: Str) -> Outcome {
+  reassign(Market { items: names(items), people, priority: names(priority) })
+}
+
+fn circles_in(outcome: Outcome) -> List<Text> {
+  outcome.circles.map(circle => circle.trades.map(t => "{t.person}:{t.item}").join(" "))
+}
+
+expect outcome_of("", [], "").circles.is_empty()
+expect outcome_of("a b", [], "").vacant == ["a", "b"]
+expect outcome_of("", [newcomer("Ann", "")], "Ann").holdings.is_empty()
+expect outcome_of("a", [newcomer("Ann", "b")], "Ann") fails :ranks_unknown_item("Ann", "b")
+
+test "three people trade where no two would swap" {
+  people = [holder("Ann", "a", "b"), holder("Bo", "b", "c"), holder("Cy", "c", "a")]
+  outcome = outcome_of("a b c", people, "Ann Bo Cy")
+  expect circles_in(outcome) == ["Ann:b Bo:c Cy:a"]
+  expect outcome.holdings == Map.of_pairs([("Ann", "b"), ("Bo", "c"), ("Cy", "a")])
+  expect outcome.vacant.is_empty()
+}
+
+test "priority can't take an item from its holder" {
+  outcome = outcome_of("a", [newcomer("Ann", "a"), holder("Bo", "a", "")], "Ann Bo")
+  expect circles_in(outcome) == ["Bo:a"]
+  expect not outcome.holdings.has("Ann")
+}
+
+test "a holder who misses all that they listed keeps their item" {
+  outcome = outcome_of("a b c", [holder("Ann", "a", "b"), holder("Bo", "b", "b c")], "Ann Bo")
+  expect circles_in(outcome) == ["Bo:b", "Ann:a"]
+  expect outcome.vacant == ["c"]
+}
+
+test "newcomers claim vacant items in order of priority, and only ones that they listed" {
+  people = [newcomer("Ann", "a b"), newcomer("Bo", "a b"), newcomer("Cy", "a")]
+  outcome = outcome_of("a b c", people, "Bo Cy Ann")
+  expect circles_in(outcome) == ["Bo:a", "Ann:b"]
+  expect outcome.vacant == ["c"]
+}
+
+test "an item that its holder leaves behind goes to the first in priority" {
+  people = [holder("Ann", "a", "b"), newcomer("Bo", "a"), newcomer("Cy", "a")]
+  outcome = outcome_of("a b", people, "Ann Cy Bo")
+  expect outcome.circles[1].trades
+    == [Trade { circle: 1, person: "Cy", item: "a", offered_by: "Cy", right: :first_in_priority }]
+}
+
+test "the first in priority can trade their claim on a vacant item for a held one" {
+  people = [newcomer("Ann", "c"), newcomer("Bo", "v"), holder("Cy", "c", "v")]
+  outcome = outcome_of("c v", people, "Ann Bo Cy")
+  expect outcome.circles.size == 1
+  expect outcome.circles[0].trades == [
+    Trade { circle: 0, person: "Ann", item: "c", offered_by: "Cy", right: :holder },
+    Trade { circle: 0, person: "Cy", item: "v", offered_by: "Ann", right: :first_in_priority },
+  ]
+}
+
+// After the example in Abdulkadiroglu and Sonmez, "House Allocation with Existing Tenants" (1999).
+test "four tenants and a newcomer share seven houses" {
+  people = [
+    holder("i1", "h1", "h2 h6 h5 h1 h4 h3 h7"),
+    holder("i2", "h2", "h7 h1 h6 h5 h4 h3 h2"),
+    holder("i3", "h3", "h2 h1 h4 h7 h3 h6 h5"),
+    holder("i4", "h4", "h2 h4 h3 h6 h1 h7 h5"),
+    newcomer("i5", "h4 h3 h7 h1 h2 h5 h6"),
+  ]
+
+  outcome = outcome_of("h1 h2 h3 h4 h5 h6 h7", people, "i1 i2 i3 i4 i5")
+  expect circles_in(outcome) == ["i1:h2 i2:h7", "i3:h1", "i4:h4", "i5:h3"]
+  expect outcome.vacant == ["h5", "h6"]
+}
