@@ -1,0 +1,100 @@
+// Compares the package with a plain version, which is written from the spec's words. That one works
+// in rounds: everyone points afresh, and all the resulting circles trade at once.
+import circles { Market, Person, reassign }
+import ./markets { each_small_market, random_market }
+
+// Who got what, and who it pointed at.
+data Deal { item: Text, offered_by: Text }
+
+fn favorite(person: Person, items: [Text]) -> Text? {
+  if person.ranking.first_where(item => items.has(item)) is some(item) { return item }
+  person.holds
+}
+
+// Returns what each person points at. The people are in order of priority.
+fn pointers(people: [Person], items: [Text]) -> Map<Text, Deal> {
+  Map.of(people, person => {
+    item = favorite(person, items) else panic("those with no favorite have left")
+    target = people.first_where(other => other.holds == item) else people[0]
+    (person.name, Deal { item, offered_by: target.name })
+  })
+}
+
+fn is_in_circle(name: Str, deals: Map<Text, Deal>) -> Bool {
+  var reached = name
+  for _ in 0..deals.size {
+    reached = deals[reached].offered_by
+    if reached == name { return true }
+  }
+
+  false
+}
+
+fn trade_in_rounds(market: Market) -> Map<Text, Deal> {
+  var people = market.people.sorted_by(person => market.priority.find(person.name) else 0)
+  var items = copy market.items, done = Map<Text, Deal>()
+  loop {
+    people.retain(person => not done.has(person.name) and favorite(person, items) is not none)
+    if people.is_empty() { return done }
+
+    deals = pointers(people, items)
+    for name, deal in deals {
+      if is_in_circle(name, deals) {
+        done[name] = deal
+        items.retain(item => item != deal.item)
+      }
+    }
+  }
+}
+
+fn expect_same_as_rounds(market: Market) {
+  outcome = reassign(market)
+  expected = trade_in_rounds(market)
+  trades = outcome.circles.flat_map(circle => circle.trades)
+  expect trades.size == expected.size
+  expect Map.of(trades, t => (t.person, Deal { item: t.item, offered_by: t.offered_by }))
+    == expected
+  expect outcome.holdings == Map.of_pairs(expected.map((name, deal) => ("{name}", "{deal.item}")))
+  expect outcome.vacant == market.items.filter(item => trades.all(trade => trade.item != item))
+}
+
+test "every small market trades as it would in rounds" {
+  each_small_market(market => expect_same_as_rounds(market))
+}
+
+test "a random market trades as it would in rounds" (seed: u64) {
+  expect_same_as_rounds(random_market(seed, each(6, 30)))
+}
+
+test "the circles can be replayed in the order that's given" (seed: u64) {
+  market = random_market(seed, 12)
+  var people = market.people.sorted_by(person => market.priority.find(person.name) else 0)
+  var items = copy market.items
+  for number, circle in reassign(market).circles {
+    people.retain(person => favorite(person, items) is not none)
+    deals = pointers(people, items)
+
+    // The circle is the one that the first person in priority leads to.
+    var passed = Set<Str>(), entry: Str = people[0].name
+    while passed.add(entry) { entry = deals[entry].offered_by }
+    expect circle.trades[0].person == entry
+
+    for seat, trade in circle.trades {
+      expect trade.circle == number
+      expect deals[trade.person] == Deal { item: trade.item, offered_by: trade.offered_by }
+      expect trade.offered_by == circle.trades[(seat + 1) % circle.trades.size].person
+      expect (trade.right is :holder) == people.any(person => person.holds == trade.item)
+    }
+
+    people.retain(person => circle.trades.all(trade => trade.person != person.name))
+    items.retain(item => circle.trades.all(trade => trade.item != item))
+  }
+
+  expect people.all(person => favorite(person, items) is none)
+}
+
+test "the order in which people and items are listed changes no circle" (seed: u64) {
+  market = random_market(seed, 12)
+  reversed = Market { ..market, items: market.items.reversed(), people: market.people.reversed() }
+  expect reassign(reversed).circles == reassign(market).circles
+}
