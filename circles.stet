@@ -17,18 +17,12 @@ pub type Problem = markets.Problem
 
 pub type Outcome = outcomes.Outcome
 pub type Circle = outcomes.Circle
+pub type Explanation = outcomes.Explanation
 pub type Trade = outcomes.Trade
 pub type Right = outcomes.Right
 
 // Trades until nobody has anything left to point at. It only fails if the market contradicts
 // itself.
 pub fn reassign(market: Market) -> Outcome fails Problem {
-  ledger = search.trade_all(market, markets.check(market))
-  var holdings = Map<Text, Text>()
-  for person in market.people {
-    if ledger.by_person.get(person.name) is some(trade) { holdings[person.name] = trade.item }
-  }
-
-  vacant = market.items.filter(item => not ledger.by_item.has(item))
-  Outcome { holdings, circles: ledger.circles, vacant }
+  search.trade_all(market, markets.check(market))
 }

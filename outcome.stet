@@ -18,11 +18,22 @@ pub data Trade {
 // is a circle of one.
 pub data Circle { trades: List<Trade> }
 
+// Why a person ended up with what they did.
+pub data Explanation {
+  person: Text,
+  // The trade that gave them their item, or none if they got nothing.
+  got: Trade?,
+  // For each item that they ranked higher, best first, the earlier trade that took it.
+  missed: List<Trade>,
+}
+
 pub data Outcome {
   // Each person's item after trading. A newcomer who got nothing isn't here.
   holdings: Map<Text, Text>,
   // The circles, in the order in which they traded.
   circles: List<Circle>,
+  // Everyone's explanation, under their name.
+  explanations: Map<Text, Explanation>,
   // The items that nobody ends up with.
   vacant: List<Text>,
 }

@@ -7,7 +7,7 @@
 
 import ./ledger { Ledger }
 import ./market { Market, Roster }
-import ./outcome { Right, Trade }
+import ./outcome { Explanation, Outcome, Right, Trade }
 
 // A person is a position in the market's `people`.
 type Search {
@@ -15,19 +15,33 @@ type Search {
   path: List<Size> = [],
   // Where each person joined the path, or none if they haven't yet.
   joined_at: List<Size?>,
-  // How many of each person's best choices have been found to be gone.
-  missed: List<Size>,
+  // The trades that each person has lost a choice to, best first. They point at their next choice.
+  missed: List<List<Trade>>,
 }
 
-internal fn trade_all(market: Market, roster: Roster) -> Ledger {
+internal fn trade_all(market: Market, roster: Roster) -> Outcome {
   count = market.people.size
-  var search = Search { joined_at: List.filled(count, none), missed: List.filled(count, 0) }
+  var search = Search { joined_at: List.filled(count, none), missed: List.filled(count, []) }
   for first in roster.priority {
     if search.joined_at[first] is none { search.join(first) }
     while not search.path.is_empty() { search.step(market, roster) }
   }
 
-  search.ledger
+  search.into_outcome(market)
+}
+
+fn Search.into_outcome(take self, market: Market) -> Outcome {
+  Search { ledger, missed, .. } = take self
+  var holdings = Map<Text, Text>(), explanations = Map<Text, Explanation>()
+  for position, lost_to in take missed {
+    name = market.people[position].name
+    got = ledger.by_person.get(name)
+    if got is some(trade) { holdings[name] = trade.item }
+    explanations[name] = Explanation { person: name, got, missed: lost_to }
+  }
+
+  vacant = market.items.filter(item => not ledger.by_item.has(item))
+  Outcome { holdings, circles: ledger.circles, explanations, vacant }
 }
 
 fn Search.join(edit self, person: Size) {
@@ -39,7 +53,7 @@ fn Search.join(edit self, person: Size) {
 fn Search.step(edit self, market: Market, roster: Roster) {
   person = @path[@path.size - 1]
   @skip_gone(market, person)
-  item = market.people[person].choice(@missed[person]) else {
+  item = @choice(market, person) else {
     // This is a newcomer with nothing left to point at.
     _ = @path.pop()
     return
@@ -49,10 +63,14 @@ fn Search.step(edit self, market: Market, roster: Roster) {
   if @joined_at[next] is some(start) { @close_circle(market, roster, start) } else { @join(next) }
 }
 
+fn Search.choice(self, market: Market, person: Size) -> Str? {
+  market.people[person].choice(@missed[person].size)
+}
+
 // Moves a person on to their favorite remaining item.
 fn Search.skip_gone(edit self, market: Market, person: Size) {
-  while market.people[person].choice(@missed[person]) is some(item) and @ledger.by_item.has(item) {
-    @missed[person] += 1
+  while @choice(market, person) is some(item) and @ledger.by_item.get(item) is some(trade) {
+    @missed[person].push(trade)
   }
 }
 
@@ -74,7 +92,7 @@ fn Search.close_circle(edit self, market: Market, roster: Roster, start: Size) {
 }
 
 fn Search.trade_of(self, market: Market, roster: Roster, person: Size) -> Trade {
-  item = market.people[person].choice(@missed[person]) else panic("everyone in a circle points")
+  item = @choice(market, person) else panic("everyone in a circle points")
   (next, right) = @target(market, roster, item)
   Trade {
     circle: @ledger.circles.size,

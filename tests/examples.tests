@@ -1,5 +1,5 @@
 // Markets that were worked out by hand.
-import circles { Market, Outcome, Person, Trade, reassign }
+import circles { Explanation, Market, Outcome, Person, Trade, reassign }
 
 fn holder(name: Str, item: Str, ranking: Str) -> Person {
   Person { name, holds: item, ranking: names(ranking) }
@@ -79,4 +79,21 @@ test "four tenants and a newcomer share seven houses" {
   outcome = outcome_of("h1 h2 h3 h4 h5 h6 h7", people, "i1 i2 i3 i4 i5")
   expect circles_in(outcome) == ["i1:h2 i2:h7", "i3:h1", "i4:h4", "i5:h3"]
   expect outcome.vacant == ["h5", "h6"]
+}
+
+test "a missed choice is explained by the trade that took it" {
+  people = [newcomer("Ann", "a b c"), holder("Bo", "b", "a"), holder("Cy", "a", "")]
+  outcome = outcome_of("a b c", people, "Ann Bo Cy")
+  expect circles_in(outcome) == ["Cy:a", "Bo:b", "Ann:c"]
+
+  [cy, bo, ann] = outcome.circles.map(circle => circle.trades[0]) else panic("there are three")
+  expect outcome.explanations["Ann"] == Explanation { person: "Ann", got: ann, missed: [cy, bo] }
+  expect outcome.explanations["Bo"] == Explanation { person: "Bo", got: bo, missed: [cy] }
+  expect outcome.explanations["Cy"] == Explanation { person: "Cy", got: cy, missed: [] }
+}
+
+test "someone who gets nothing is told where each of their choices went" {
+  outcome = outcome_of("a b", [newcomer("Ann", "a"), newcomer("Bo", "a")], "Ann Bo")
+  expect outcome.explanations["Bo"]
+    == Explanation { person: "Bo", got: none, missed: outcome.circles[0].trades }
 }

@@ -64,3 +64,21 @@ test "no other ranking would earn anyone a better item" (seed: u64) {
     }
   }
 }
+
+test "every missed choice is explained by an earlier trade" (seed: u64) {
+  market = random_market(seed, 20)
+  outcome = reassign(market)
+  expect outcome.explanations.keys() == market.people.map(person => person.name)
+  for person in market.people {
+    explanation = outcome.explanations[person.name]
+    item = outcome.holdings.get(person.name)
+    expect explanation.person == person.name and explanation.got?.item == item
+    expect explanation.missed.map(trade => some(trade.item))
+      == acceptable(person)[..rank(person, item)]
+
+    for trade in explanation.missed {
+      expect outcome.circles[trade.circle].trades.has(trade)
+      if explanation.got is some(own) { expect trade.circle < own.circle }
+    }
+  }
+}
