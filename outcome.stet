@@ -14,9 +14,24 @@ pub data Trade {
   right: Right,
 }
 
+Trade is Shown {
+  fn text(self) -> Text {
+    match (@right, @offered_by == @person) {
+      (:holder, true) => "{@person} keeps {@item}"
+      (:holder, false) => "{@person} gets {@item} from {@offered_by}"
+      (:first_in_priority, true) => "{@person} claims {@item} by priority"
+      (:first_in_priority, false) => "{@person} gets {@item} through {@offered_by}'s priority"
+    }
+  }
+}
+
 // People who traded with each other. Someone who keeps their item, or claims a vacant one outright,
 // is a circle of one.
 pub data Circle { trades: List<Trade> }
+
+Circle is Shown {
+  fn text(self) -> Text { @trades.map(trade => "{trade}").join("; ") }
+}
 
 // Why a person ended up with what they did.
 pub data Explanation {
@@ -25,6 +40,22 @@ pub data Explanation {
   got: Trade?,
   // For each item that they ranked higher, best first, the earlier trade that took it.
   missed: List<Trade>,
+}
+
+// The text is for the person to read, so it counts choices and circles from 1.
+Explanation is Shown {
+  fn text(self) -> Text {
+    var text = match @got {
+      some(trade) => "{trade} in circle {trade.circle + 1}."
+      none => "{@person} gets nothing."
+    }
+
+    for rank, trade in @missed {
+      text.add("\n  Choice {rank + 1} went in circle {trade.circle + 1}: {trade}.")
+    }
+
+    text
+  }
 }
 
 pub data Outcome {

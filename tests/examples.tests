@@ -97,3 +97,20 @@ test "someone who gets nothing is told where each of their choices went" {
   expect outcome.explanations["Bo"]
     == Explanation { person: "Bo", got: none, missed: outcome.circles[0].trades }
 }
+
+test "a circle reads as its trades, in order" {
+  people = [holder("Ann", "a", "v"), holder("Bo", "b", "a"), newcomer("Cy", "b")]
+  expect "{outcome_of("a b v", people, "Cy Bo Ann").circles[0]}"
+    == "Cy gets b from Bo; Bo gets a from Ann; Ann gets v through Cy's priority"
+}
+
+test "an explanation has a line for each missed choice" {
+  people = [holder("Ann", "a", ""), newcomer("Bo", "v"), newcomer("Cy", "v a")]
+  outcome = outcome_of("a v", people, "Ann Bo Cy")
+  expect "{outcome.explanations["Ann"]}" == "Ann keeps a in circle 1."
+  expect "{outcome.explanations["Cy"]}" == """
+    Cy gets nothing.
+      Choice 1 went in circle 2: Bo claims v by priority.
+      Choice 2 went in circle 1: Ann keeps a.
+    """
+}
