@@ -24,5 +24,7 @@ pub type Right = outcomes.Right
 // Trades until nobody has anything left to point at. It only fails if the market contradicts
 // itself.
 pub fn reassign(market: Market) -> Outcome fails Problem {
+  claim fails == not market.is_consistent()
+
   search.trade_all(market, markets.check(market))
 }

@@ -24,6 +24,47 @@ pub data Market {
   priority: List<Text>,
 }
 
+// Whether a market says just one thing about who holds and wants what, and who comes first.
+pub spec fn Market.is_consistent(self) -> Bool {
+  is_distinct(@items)
+    and has_distinct_names(@people)
+    and has_sound_holdings(@people, @items)
+    and (every person in @people { has_sound_ranking(person, @items) })
+    and names_everyone_once(@priority, @people)
+}
+
+pub spec fn is_distinct(names: [Text]) -> Bool {
+  every i, name in names {
+    every j in 0..i { names[j] != name }
+  }
+}
+
+pub spec fn has_distinct_names(people: [Person]) -> Bool {
+  every i, person in people {
+    every j in 0..i { people[j].name != person.name }
+  }
+}
+
+pub spec fn has_sound_holdings(people: [Person], items: [Text]) -> Bool {
+  every i, person in people {
+    if person.holds is some(item) {
+      items.has(item) and every j in 0..i { people[j].holds != item }
+    }
+  }
+}
+
+pub spec fn has_sound_ranking(person: Person, items: [Text]) -> Bool {
+  is_distinct(person.ranking) and every item in person.ranking { items.has(item) }
+}
+
+pub spec fn names_everyone_once(priority: [Text], people: [Person]) -> Bool {
+  is_distinct(priority)
+    and (every name in priority {
+      any person in people { person.name == name }
+    })
+    and every person in people { priority.has(person.name) }
+}
+
 // Why a market was refused. Carrying on would mean guessing who holds or wants what.
 pub type Problem =
   | repeated_item(item: Text)
@@ -55,8 +96,33 @@ Problem is Shown {
 // A checked market's holders and priority order, with each person as a position in its `people`.
 internal data Roster { holders: Map<Text, Size>, priority: List<Size> }
 
+internal spec fn Roster.describes(self, market: Market) -> Bool {
+  lists_holders(@holders, market.people) and lists_priority(@priority, market)
+}
+
+internal spec fn lists_holders(holders: Map<Text, Size>, people: [Person]) -> Bool {
+  (every item, holder in holders { holder < people.size and people[holder].holds == item })
+    and every position, person in people {
+      if person.holds is some(item) { holders.get(item) == position }
+    }
+}
+
+internal spec fn lists_priority(order: [Size], market: Market) -> Bool {
+  order.size == market.priority.size and every turn, position in order {
+    position < market.people.size and market.people[position].name == market.priority[turn]
+  }
+}
+
+spec fn lists_positions(positions: Map<Text, Size>, people: [Person]) -> Bool {
+  (every name, position in positions { position < people.size and people[position].name == name })
+    and every position, person in people { positions.get(person.name) == position }
+}
+
 // Checks a market, and fails with the first problem that it finds.
 internal fn check(market: Market) -> Roster fails Problem {
+  claim fails == not market.is_consistent()
+  claim if succeeds { result.describes(market) }
+
   items = item_set(market.items)
   positions = positions_by_name(market.people)
   holders = holders_by_item(market.people, items)
@@ -65,6 +131,11 @@ internal fn check(market: Market) -> Roster fails Problem {
 }
 
 fn item_set(items: [Text]) -> Set<Text> fails Problem {
+  claim fails == not is_distinct(items)
+  claim if succeeds {
+    every item: Text { result.has(item) == items.has(item) }
+  }
+
   var seen = Set<Text>()
   for item in items {
     if not seen.add(item) { fail :repeated_item(item) }
@@ -74,6 +145,9 @@ fn item_set(items: [Text]) -> Set<Text> fails Problem {
 }
 
 fn positions_by_name(people: [Person]) -> Map<Text, Size> fails Problem {
+  claim fails == not has_distinct_names(people)
+  claim if succeeds { lists_positions(result, people) }
+
   var positions = Map<Text, Size>()
   for position, person in people {
     if positions.has(person.name) { fail :repeated_person(person.name) }
@@ -84,6 +158,9 @@ fn positions_by_name(people: [Person]) -> Map<Text, Size> fails Problem {
 }
 
 fn holders_by_item(people: [Person], items: Set<Text>) -> Map<Text, Size> fails Problem {
+  claim fails == not has_sound_holdings(people, items.keys())
+  claim if succeeds { lists_holders(result, people) }
+
   var holders = Map<Text, Size>()
   for position, person in people {
     item = person.holds else continue
@@ -96,6 +173,8 @@ fn holders_by_item(people: [Person], items: Set<Text>) -> Map<Text, Size> fails 
 }
 
 fn check_ranking(person: Person, items: Set<Text>) fails Problem {
+  claim fails == not has_sound_ranking(person, items.keys())
+
   var seen = Set<Str>()
   for item in person.ranking {
     if not items.has(item) { fail :ranks_unknown_item(person.name, item) }
@@ -104,6 +183,10 @@ fn check_ranking(person: Person, items: Set<Text>) fails Problem {
 }
 
 fn priority_positions(market: Market, positions: Map<Text, Size>) -> List<Size> fails Problem {
+  proved require lists_positions(positions, market.people)
+  claim fails == not names_everyone_once(market.priority, market.people)
+  claim if succeeds { lists_priority(result, market) }
+
   var order = List<Size>(), seen = Set<Text>()
   for name in market.priority {
     position = positions.get(name) else fail :unknown_in_priority(name)
