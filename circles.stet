@@ -9,6 +9,7 @@ pub module
 
 import ./market as markets
 import ./outcome as outcomes
+import ./rules
 import ./search
 
 pub type Market = markets.Market
@@ -25,6 +26,8 @@ pub type Right = outcomes.Right
 // itself.
 pub fn reassign(market: Market) -> Outcome fails Problem {
   claim fails == not market.is_consistent()
+  claim if succeeds { rules.is_outcome(market, result) }
+  claim terminates
 
   search.trade_all(market, markets.check(market))
 }

@@ -1,6 +1,6 @@
 // The circles that have traded so far.
 
-import ./outcome { Circle, Trade }
+import ./outcome { Circle, Trade, is_circle }
 
 // Each trade is also kept under its person and its item. Both have then left the market.
 internal data Ledger {
@@ -9,11 +9,74 @@ internal data Ledger {
   by_item: Map<Text, Trade> = Map(),
 }
 
+// Whether each circle is closed, and the two maps hold just the circles' trades.
+internal spec fn Ledger.is_indexed(self) -> Bool {
+  opaque
+
+  (every number, circle in @circles {
+    is_circle(circle.trades, number) and every trade in circle.trades { @has(trade) }
+  })
+    and (every name, trade in @by_person { trade.person == name and @lists(trade) })
+    and every item, trade in @by_item { trade.item == item and @lists(trade) }
+}
+
+internal spec fn Ledger.has(self, trade: Trade) -> Bool {
+  @by_person.get(trade.person) == trade and @by_item.get(trade.item) == trade
+}
+
+spec fn Ledger.lists(self, trade: Trade) -> Bool {
+  trade.circle < @circles.size and @circles[trade.circle].trades.has(trade)
+}
+
+// Whether this is an earlier ledger with just these trades added.
+internal spec fn Ledger.extends(self, before: Ledger, trades: [Trade]) -> Bool {
+  @circles.size == before.circles.size + 1
+    and (every trade in trades { @has(trade) })
+    and adds(before.by_person, @by_person, trades)
+    and adds(before.by_item, @by_item, trades)
+}
+
+spec fn adds(before: Map<Text, Trade>, after: Map<Text, Trade>, trades: [Trade]) -> Bool {
+  (every key, trade in before { after.get(key) == trade })
+    and every key, trade in after { before.has(key) or trades.has(trade) }
+}
+
 internal fn Ledger.record(edit self, take trades: List<Trade>) {
-  for trade in trades {
+  proved require @is_indexed() and is_circle(trades, @circles.size)
+  proved require every trade in trades {
+    not @by_person.has(trade.person) and not @by_item.has(trade.item)
+  }
+
+  claim @is_indexed() and @extends(old self, old trades)
+
+  for seat, trade in trades {
+    invariant every earlier in trades[..seat] { @has(earlier) }
+    invariant adds(old @by_person, @by_person, trades[..seat])
+      and adds(old @by_item, @by_item, trades[..seat])
+    invariant every name, each in @by_person { each.person == name }
+    invariant every item, each in @by_item { each.item == item }
+
     @by_person[trade.person] = trade
     @by_item[trade.item] = trade
   }
 
   @circles.push(Circle { trades })
+}
+
+// A trade that's in one map is in the other, and its circle has traded.
+internal proof fn maps_agree(ledger: Ledger) {
+  require ledger.is_indexed()
+  claim every name, trade in ledger.by_person {
+    trade.person == name and ledger.has(trade) and trade.circle < ledger.circles.size
+  }
+
+  claim every item, trade in ledger.by_item {
+    trade.item == item and ledger.has(trade) and trade.circle < ledger.circles.size
+  }
+}
+
+// Whoever offers an item trades in the same circle.
+internal proof fn offerer_trades_too(ledger: Ledger, trade: Trade) {
+  require ledger.is_indexed() and ledger.has(trade)
+  claim ledger.by_person.get(trade.offered_by) is some(next) and next.circle == trade.circle
 }

@@ -33,6 +33,21 @@ Circle is Shown {
   fn text(self) -> Text { @trades.map(trade => "{trade}").join("; ") }
 }
 
+// Whether some trades form one closed loop, with no person or item in it twice.
+pub spec fn is_circle(trades: [Trade], number: Int) -> Bool {
+  trades.size > 0 and every seat, trade in trades {
+    trade.circle == number
+      and trade.offered_by == trades[next_seat(seat, trades.size)].person
+      and every other in 0..seat {
+        trades[other].person != trade.person and trades[other].item != trade.item
+      }
+  }
+}
+
+pub spec fn next_seat(seat: Int, seats: Int) -> Int {
+  if seat + 1 < seats { seat + 1 } else { 0 }
+}
+
 // Why a person ended up with what they did.
 pub data Explanation {
   person: Text,

@@ -5,9 +5,15 @@
 // the path is still good, so the search goes on from there. Each person joins the path once, and
 // goes down their ranking once, so the work is linear in the size of the market.
 
-import ./ledger { Ledger }
-import ./market { Market, Roster }
-import ./outcome { Explanation, Outcome, Right, Trade }
+part proofs/search
+
+import ./ledger { Ledger, maps_agree }
+import ./market { Market, Person, Roster }
+import ./outcome { Explanation, Outcome, Right, Trade, is_circle }
+import ./rules {
+  follows_rules, has_left, holder_trades_first, is_allowed, is_finished, is_first, is_outcome,
+  item_of, explains, is_unheld, reports, past_is_kept, rank,
+}
 
 // A person is a position in the market's `people`.
 type Search {
@@ -20,20 +26,71 @@ type Search {
 }
 
 internal fn trade_all(market: Market, roster: Roster) -> Outcome {
+  proved require market.is_consistent() and roster.describes(market)
+  claim terminates
+  claim is_outcome(market, result)
+
   count = market.people.size
   var search = Search { joined_at: List.filled(count, none), missed: List.filled(count, []) }
-  for first in roster.priority {
-    if search.joined_at[first] is none { search.join(first) }
-    while not search.path.is_empty() { search.step(market, roster) }
+  for turn, first in roster.priority {
+    invariant search.is_sound(market) and search.path.is_empty()
+    invariant every earlier in roster.priority[..turn] { search.joined_at[earlier] is not none }
+
+    if search.joined_at[first] is none { search.follow_from(market, roster, first) }
   }
 
-  search.into_outcome(market)
+  spec ledger = search.ledger
+  prove follows_rules(market, ledger) and is_finished(market, ledger)
+  outcome = search.into_outcome(market)
+  prove reports(market, ledger, outcome)
+  outcome
+}
+
+// Trades circles until the first person in priority has left.
+fn Search.follow_from(edit self, market: Market, roster: Roster, first: Size) {
+  proved require @is_sound(market) and roster.describes(market) and @path.is_empty()
+  proved require first < market.people.size and @joined_at[first] is none
+  proved require is_first(market, @ledger, market.people[first].name, @ledger.circles.size)
+  claim terminates
+  claim @is_sound(market) and @path.is_empty()
+  claim @joined_at[first] is not none and nobody_rejoins(old @joined_at, @joined_at)
+
+  @join(first)
+  while not @path.is_empty() {
+    invariant @is_sound(market)
+    invariant @joined_at[first] is not none and nobody_rejoins(old @joined_at, @joined_at)
+    decreases (unjoined(@joined_at), @path.size)
+
+    @step(market, roster)
+  }
 }
 
 fn Search.into_outcome(take self, market: Market) -> Outcome {
+  proved require @is_sound(market) and @path.is_empty()
+  proved require every joined in @joined_at { joined is not none }
+  claim reports(market, old @ledger, result)
+
+  proof maps_agree(@ledger)
+  prove every position, person in market.people {
+    @missed[position].size == rank(person, item_of(@ledger, person.name))
+  }
+
+  prove every name, trade in @ledger.by_person {
+    any person in market.people { person.name == name }
+  } by {
+    prove is_allowed(market, @ledger, trade)
+  }
+
   Search { ledger, missed, .. } = take self
   var holdings = Map<Text, Text>(), explanations = Map<Text, Explanation>()
   for position, lost_to in take missed {
+    invariant every name, item in holdings { item_of(ledger, name) == item }
+    invariant every person in market.people[..position] {
+      holdings.get(person.name) == item_of(ledger, person.name)
+        and explanations.get(person.name) is some(explanation)
+        and explains(ledger, person, explanation)
+    }
+
     name = market.people[position].name
     got = ledger.by_person.get(name)
     if got is some(trade) { holdings[name] = trade.item }
@@ -51,8 +108,14 @@ fn Search.join(edit self, person: Size) {
 
 // Follows one pointer from the end of the path.
 fn Search.step(edit self, market: Market, roster: Roster) {
+  proved require @is_sound(market) and roster.describes(market) and not @path.is_empty()
+  claim terminates
+  claim @is_sound(market) and nobody_rejoins(old @joined_at, @joined_at)
+  claim unjoined(@joined_at) < unjoined(old @joined_at)
+    or (@joined_at == old @joined_at and @path.size < old @path.size)
+
   person = @path[@path.size - 1]
-  @skip_gone(market, person)
+  @skip_gone(market)
   item = @choice(market, person) else {
     // This is a newcomer with nothing left to point at.
     _ = @path.pop()
@@ -63,21 +126,39 @@ fn Search.step(edit self, market: Market, roster: Roster) {
   if @joined_at[next] is some(start) { @close_circle(market, roster, start) } else { @join(next) }
 }
 
+fn Search.has_traded(self, market: Market, person: Size) -> Bool {
+  @ledger.by_person.has(market.people[person].name)
+}
+
 fn Search.choice(self, market: Market, person: Size) -> Str? {
   market.people[person].choice(@missed[person].size)
 }
 
-// Moves a person on to their favorite remaining item.
-fn Search.skip_gone(edit self, market: Market, person: Size) {
+// Moves the person at the end of the path on to their favorite remaining item.
+fn Search.skip_gone(edit self, market: Market) {
+  proved require @is_sound(market) and not @path.is_empty()
+  claim terminates
+  claim @is_sound(market) and @path == old @path and @joined_at == old @joined_at
+  claim @is_pointing(market, @path.size - 1) or @choice(market, @path[@path.size - 1]) is none
+
+  proof @held_items_remain(market)
+  person = @path[@path.size - 1]
   while @choice(market, person) is some(item) and @ledger.by_item.get(item) is some(trade) {
+    invariant @missed.size == market.people.size
+      and has_missed(@ledger, market.people[person], @missed[person])
+    invariant every other in 0..@missed.size {
+      other == person or @missed[other] == (old @missed)[other]
+    }
+
+    decreases market.people[person].ranking.size - @missed[person].size
+
     @missed[person].push(trade)
   }
 }
 
 // Returns who an item points at. The path starts at the first person in priority.
 fn Search.target(self, market: Market, roster: Roster, item: Str) -> (Size, Right) {
-  if roster.holders.get(item) is some(holder)
-      and not @ledger.by_person.has(market.people[holder].name) {
+  if roster.holders.get(item) is some(holder) and not @has_traded(market, holder) {
     (holder, :holder)
   } else {
     (@path[0], :first_in_priority)
@@ -86,9 +167,25 @@ fn Search.target(self, market: Market, roster: Roster, item: Str) -> (Size, Righ
 
 // Gives everyone on the path from `start` on the item that they point at.
 fn Search.close_circle(edit self, market: Market, roster: Roster, start: Size) {
-  trades = @path[start..].map(person => @trade_of(market, roster, person))
+  proved require @is_sound(market)
+    and roster.describes(market)
+    and @leads_back(market, roster, start)
+  claim @is_sound(market) and @joined_at == old @joined_at and @path.size == start
+
+  var trades = List<Trade>()
+  for depth in start..@path.size {
+    invariant trades.size == depth - start
+    invariant every seat, trade in trades { @is_trade_at(market, start, start + seat, trade) }
+
+    proof @pointer_is_allowed(market, roster, start, depth)
+    trades.push(@trade_of(market, roster, @path[depth]))
+  }
+
+  spec made = trades
+  proof @is_closed(market, start, trades)
   @ledger.record(trades)
   @path.truncate(start)
+  proof stays_sound(market, old self, self, made)
 }
 
 fn Search.trade_of(self, market: Market, roster: Roster, person: Size) -> Trade {

@@ -1,0 +1,118 @@
+// The rules of trading, as the spec words them. These definitions are only used in proofs, and
+// share no code with the search.
+
+part proofs/rules
+
+import ./ledger { Ledger, maps_agree, offerer_trades_too }
+import ./market { Market, Person }
+import ./outcome { Explanation, Outcome, Trade }
+
+// How much a person wants an item, or to have none. Lower is better. After their ranking comes what
+// they brought, then having nothing, and then any item that they didn't list.
+pub spec fn rank(person: Person, item: Text?) -> Int {
+  if item is some(name) and person.ranking.find(name) is some(position) { return position }
+  person.ranking.size + if item == person.holds { 0 } else if item is none { 1 } else { 2 }
+}
+
+// Whether trading by the rules, until nobody is left, can give this outcome.
+pub spec fn is_outcome(market: Market, outcome: Outcome) -> Bool {
+  any ledger: Ledger {
+    follows_rules(market, ledger)
+      and is_finished(market, ledger)
+      and reports(market, ledger, outcome)
+  }
+}
+
+// Whether an outcome says just what happened.
+internal spec fn reports(market: Market, ledger: Ledger, outcome: Outcome) -> Bool {
+  opaque
+
+  outcome.circles == ledger.circles
+    and (every name: Text { outcome.holdings.get(name) == item_of(ledger, name) })
+    and outcome.vacant == market.items.filter(item => not ledger.by_item.has(item))
+    and every person in market.people {
+      outcome.explanations.get(person.name) is some(explanation)
+        and explains(ledger, person, explanation)
+    }
+}
+
+internal spec fn item_of(ledger: Ledger, name: Text) -> Text? { ledger.by_person.get(name)?.item }
+
+internal spec fn explains(ledger: Ledger, person: Person, explanation: Explanation) -> Bool {
+  explanation.person == person.name
+    and explanation.got == ledger.by_person.get(person.name)
+    and explanation.missed.size == rank(person, item_of(ledger, person.name))
+    and explanation.missed.size <= person.ranking.size
+    and every place, trade in explanation.missed {
+      ledger.by_item.get(person.ranking[place]) == trade
+    }
+}
+
+// Whether the circles so far are ones that the rules allow. It doesn't say which of several circles
+// trades first.
+internal spec fn follows_rules(market: Market, ledger: Ledger) -> Bool {
+  ledger.is_indexed() and every _, trade in ledger.by_person { is_allowed(market, ledger, trade) }
+}
+
+// Whether nobody is left pointing at anything.
+internal spec fn is_finished(market: Market, ledger: Ledger) -> Bool {
+  every person in market.people { has_left(ledger, person, ledger.circles.size) }
+}
+
+internal spec fn is_allowed(market: Market, ledger: Ledger, trade: Trade) -> Bool {
+  opaque
+
+  (any person in market.people {
+    person.name == trade.person and is_favorite(ledger, person, trade)
+  }) and is_rightly_offered(market, ledger, trade)
+}
+
+// Each person points at their favorite remaining item.
+internal spec fn is_favorite(ledger: Ledger, person: Person, trade: Trade) -> Bool {
+  place = rank(person, trade.item)
+  place <= person.ranking.size
+    and every better in 0..place { was_taken(ledger, person.ranking[better], trade.circle) }
+}
+
+// Each item points at its holder, or else at the first person in priority.
+internal spec fn is_rightly_offered(market: Market, ledger: Ledger, trade: Trade) -> Bool {
+  match trade.right {
+    :holder => any person in market.people {
+      person.name == trade.offered_by and person.holds == trade.item
+    }
+    :first_in_priority => is_unheld(market, ledger, trade.item, trade.circle)
+      and is_first(market, ledger, trade.offered_by, trade.circle)
+  }
+}
+
+// The rest describe the market as it was just before a circle traded.
+
+internal spec fn is_unheld(market: Market, ledger: Ledger, item: Text, circle: Int) -> Bool {
+  every person in market.people {
+    if person.holds == item { has_traded(ledger, person.name, circle) }
+  }
+}
+
+internal spec fn is_first(market: Market, ledger: Ledger, name: Text, circle: Int) -> Bool {
+  every person in market.people {
+    if turn(market, person.name) < turn(market, name) { has_left(ledger, person, circle) }
+  }
+}
+
+internal spec fn turn(market: Market, name: Text) -> Int {
+  market.priority.find(name) else market.priority.size
+}
+
+// A newcomer also leaves once all that they'd accept is gone.
+internal spec fn has_left(ledger: Ledger, person: Person, circle: Int) -> Bool {
+  has_traded(ledger, person.name, circle)
+    or (person.holds is none and every item in person.ranking { was_taken(ledger, item, circle) })
+}
+
+internal spec fn has_traded(ledger: Ledger, name: Text, circle: Int) -> Bool {
+  ledger.by_person.get(name) is some(trade) and trade.circle < circle
+}
+
+internal spec fn was_taken(ledger: Ledger, item: Text, circle: Int) -> Bool {
+  ledger.by_item.get(item) is some(trade) and trade.circle < circle
+}
