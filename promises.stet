@@ -1,0 +1,76 @@
+// The spec's promises, stated about `reassign` itself. This file is only here for its proofs.
+
+part proofs/promises
+
+import ./circles { Market, Outcome, Person, reassign }
+import ./ledger { Ledger, maps_agree }
+import ./rules {
+  follows_rules, holder_trades_first, is_allowed, is_favorite, is_finished, is_outcome, item_of,
+  rank, reports,
+}
+
+// A holder ranks having nothing below the item that they brought, so this covers that too.
+pub proof fn nobody_is_worse_off(market: Market, person: Person) {
+  require market.people.has(person)
+  claim if reassign(market) returns outcome {
+    rank(person, outcome.holdings.get(person.name)) <= rank(person, person.holds)
+  }
+
+  if reassign(market) returns outcome {
+    prove every ledger: Ledger {
+      if is_run(market, ledger, outcome) {
+        rank(person, outcome.holdings.get(person.name)) <= rank(person, person.holds)
+      }
+    } by {
+      gets_best_remaining(market, ledger, person)
+    }
+  }
+}
+
+pub proof fn no_item_has_two_holders(market: Market) {
+  claim if reassign(market) returns outcome { is_allocation(market, outcome.holdings) }
+
+  if reassign(market) returns outcome {
+    prove every ledger: Ledger {
+      if is_run(market, ledger, outcome) { is_allocation(market, outcome.holdings) }
+    } by {
+      run_allocates(market, ledger, outcome)
+    }
+  }
+}
+
+// Any other way to share out the items that helps someone also hurts someone.
+pub proof fn no_further_trade_helps(market: Market, other: Map<Text, Text>) {
+  require is_allocation(market, other)
+  claim if reassign(market) returns outcome {
+    if helps_someone(market, outcome.holdings, other) {
+      helps_someone(market, other, outcome.holdings)
+    }
+  }
+
+  if reassign(market) returns outcome {
+    prove every ledger: Ledger {
+      if is_run(market, ledger, outcome) and not helps_someone(market, other, outcome.holdings) {
+        not helps_someone(market, outcome.holdings, other)
+      }
+    } by {
+      run_is_efficient(market, ledger, outcome, other)
+    }
+  }
+}
+
+// Whether these holdings give the market's items to its people, and none to two of them.
+pub spec fn is_allocation(market: Market, holdings: Map<Text, Text>) -> Bool {
+  every name, item in holdings {
+    market.items.has(item)
+      and market.priority.has(name)
+      and every other, held in holdings { other == name or held != item }
+  }
+}
+
+// Whether someone would rather have their item in `after` than their item in `before`.
+pub spec fn helps_someone(market: Market, before: Map<Text, Text>, after: Map<Text, Text>) -> Bool {
+  any person in market.people {
+    rank(person, after.get(person.name)) < rank(person, before.get(person.name))
+  }
+}
