@@ -80,3 +80,33 @@ internal proof fn offerer_trades_too(ledger: Ledger, trade: Trade) {
   require ledger.is_indexed() and ledger.has(trade)
   claim ledger.by_person.get(trade.offered_by) is some(next) and next.circle == trade.circle
 }
+
+// Whoever trades offers exactly one item, to their own circle.
+internal proof fn offers_once(ledger: Ledger, own: Trade) {
+  require ledger.is_indexed() and ledger.has(own)
+  claim any _, offer in ledger.by_person {
+    offer.offered_by == own.person and offer.circle == own.circle
+  }
+
+  claim every _, one in ledger.by_person {
+    every _, other in ledger.by_person {
+      if one.offered_by == own.person and other.offered_by == own.person { one == other }
+    }
+  }
+
+  maps_agree(ledger)
+  prove every _, offer in ledger.by_person {
+    if offer.offered_by == own.person { offer.circle == own.circle }
+  } by {
+    offerer_trades_too(ledger, offer)
+  }
+
+  trades = ledger.circles[own.circle].trades
+  if trades.find(own) is some(seat) {
+    offer = trades[if seat == 0 { trades.size - 1 } else { seat - 1 }]
+    prove ledger.has(offer) and offer.offered_by == own.person
+    prove every _, other in ledger.by_person {
+      if other.offered_by == own.person { other == offer }
+    }
+  }
+}

@@ -1,12 +1,13 @@
 // The spec's promises, stated about `reassign` itself. This file is only here for its proofs.
 
-part proofs/promises
+part proofs/promises, proofs/honesty
 
 import ./circles { Market, Outcome, Person, reassign }
-import ./ledger { Ledger, maps_agree }
+import ./ledger { Ledger, maps_agree, offerer_trades_too, offers_once }
+import ./outcome { Trade, is_circle, next_seat }
 import ./rules {
-  follows_rules, holder_trades_first, is_allowed, is_favorite, is_finished, is_outcome, item_of,
-  rank, reports,
+  follows_rules, has_left, has_traded, is_first, is_unheld, turn, was_taken, holder_trades_first,
+  is_allowed, is_favorite, is_finished, is_outcome, item_of, rank, reports,
 }
 
 // A holder ranks having nothing below the item that they brought, so this covers that too.
@@ -57,6 +58,43 @@ pub proof fn no_further_trade_helps(market: Market, other: Map<Text, Text>) {
       run_is_efficient(market, ledger, outcome, other)
     }
   }
+}
+
+// Whatever ranking one person reports, they get nothing that their true ranking puts higher.
+pub proof fn misreporting_never_pays(market: Market, misreported: Market, liar: Size) {
+  require differs_in_one_ranking(market, misreported, liar)
+
+  spec person = market.people[liar]
+  claim if reassign(market) returns honest and reassign(misreported) returns dishonest {
+    rank(person, dishonest.holdings.get(person.name))
+      >= rank(person, honest.holdings.get(person.name))
+  }
+
+  if reassign(market) returns honest and reassign(misreported) returns dishonest {
+    prove every real: Ledger {
+      every lied: Ledger {
+        if is_run(market, real, honest) and is_run(misreported, lied, dishonest) {
+          rank(person, dishonest.holdings.get(person.name))
+            >= rank(person, honest.holdings.get(person.name))
+        }
+      }
+    } by {
+      Runs { market, misreported, liar, real, lied }.liar_gains_nothing()
+    }
+  }
+}
+
+// Whether two markets are the same, except perhaps for the ranking of the person at one position.
+pub spec fn differs_in_one_ranking(market: Market, other: Market, position: Int) -> Bool {
+  other.items == market.items
+    and other.priority == market.priority
+    and other.people.size == market.people.size
+    and 0 <= position < market.people.size
+    and every each, person in market.people {
+      other.people[each].name == person.name
+        and other.people[each].holds == person.holds
+        and (each == position or other.people[each].ranking == person.ranking)
+    }
 }
 
 // Whether these holdings give the market's items to its people, and none to two of them.
