@@ -84,6 +84,41 @@ pub proof fn misreporting_never_pays(market: Market, misreported: Market, liar: 
   }
 }
 
+pub proof fn every_miss_is_explained(market: Market, person: Person) {
+  require market.people.has(person)
+  claim if reassign(market) returns outcome { is_explained(outcome, person) }
+
+  if reassign(market) returns outcome {
+    prove every ledger: Ledger {
+      if is_run(market, ledger, outcome) { is_explained(outcome, person) }
+    } by {
+      run_explains(market, ledger, outcome, person)
+    }
+  }
+}
+
+// Whether a person's explanation names what they got, and for each item that they ranked higher, a
+// trade that gave it to someone else in an earlier circle.
+pub spec fn is_explained(outcome: Outcome, person: Person) -> Bool {
+  explanation = outcome.explanations.get(person.name) else return false
+  got = outcome.holdings.get(person.name)
+  explanation.got?.item == got
+    and (if explanation.got is some(own) { own.person == person.name and took_place(outcome, own) })
+    and explanation.missed.size == rank(person, got)
+    and every place, trade in explanation.missed {
+      person.ranking.get(place) == trade.item
+        and took_place(outcome, trade)
+        and trade.person != person.name
+        and if explanation.got is some(own) { trade.circle < own.circle }
+    }
+}
+
+pub spec fn took_place(outcome: Outcome, trade: Trade) -> Bool {
+  outcome.circles.get(trade.circle) is some(circle)
+    and circle.trades.has(trade)
+    and outcome.holdings.get(trade.person) == trade.item
+}
+
 // Whether two markets are the same, except perhaps for the ranking of the person at one position.
 pub spec fn differs_in_one_ranking(market: Market, other: Market, position: Int) -> Bool {
   other.items == market.items

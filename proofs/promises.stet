@@ -85,3 +85,12 @@ proof fn keeps_same_item(market: Market, ledger: Ledger, other: Map<Text, Text>,
     }
   }
 }
+
+proof fn run_explains(market: Market, ledger: Ledger, outcome: Outcome, person: Person) {
+  require is_run(market, ledger, outcome) and market.people.has(person)
+  claim is_explained(outcome, person)
+
+  maps_agree(ledger)
+  gets_best_remaining(market, ledger, person)
+  prove every _, trade in ledger.by_item { took_place(outcome, trade) }
+}
