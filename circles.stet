@@ -7,6 +7,8 @@
 
 pub module
 
+must not panic
+
 import ./market as markets
 import ./outcome as outcomes
 import ./rules

@@ -102,6 +102,8 @@ fn Search.into_outcome(take self, market: Market) -> Outcome {
 }
 
 fn Search.join(edit self, person: Size) {
+  require person < @joined_at.size
+
   @joined_at[person] = @path.size
   @path.push(person)
 }
@@ -127,10 +129,14 @@ fn Search.step(edit self, market: Market, roster: Roster) {
 }
 
 fn Search.has_traded(self, market: Market, person: Size) -> Bool {
+  require person < market.people.size
+
   @ledger.by_person.has(market.people[person].name)
 }
 
 fn Search.choice(self, market: Market, person: Size) -> Str? {
+  require person < market.people.size, person < @missed.size
+
   market.people[person].choice(@missed[person].size)
 }
 
@@ -158,6 +164,8 @@ fn Search.skip_gone(edit self, market: Market) {
 
 // Returns who an item points at. The path starts at the first person in priority.
 fn Search.target(self, market: Market, roster: Roster, item: Str) -> (Size, Right) {
+  proved require roster.describes(market) and not @path.is_empty()
+
   if roster.holders.get(item) is some(holder) and not @has_traded(market, holder) {
     (holder, :holder)
   } else {
@@ -189,6 +197,9 @@ fn Search.close_circle(edit self, market: Market, roster: Roster, start: Size) {
 }
 
 fn Search.trade_of(self, market: Market, roster: Roster, person: Size) -> Trade {
+  proved require @is_sound(market) and roster.describes(market)
+  proved require @path.has(person) and @choice(market, person) is not none
+
   item = @choice(market, person) else panic("everyone in a circle points")
   (next, right) = @target(market, roster, item)
   Trade {
