@@ -94,17 +94,13 @@ internal proof fn offers_once(ledger: Ledger, own: Trade) {
     }
   }
 
-  maps_agree(ledger)
   prove every _, offer in ledger.by_person {
     if offer.offered_by == own.person { offer.circle == own.circle }
-  } by {
-    offerer_trades_too(ledger, offer)
   }
 
   trades = ledger.circles[own.circle].trades
   if trades.find(own) is some(seat) {
     offer = trades[if seat == 0 { trades.size - 1 } else { seat - 1 }]
-    prove ledger.has(offer) and offer.offered_by == own.person
     prove every _, other in ledger.by_person {
       if other.offered_by == own.person { other == offer }
     }

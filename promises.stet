@@ -6,8 +6,8 @@ import ./circles { Market, Outcome, Person, reassign }
 import ./ledger { Ledger, maps_agree, offerer_trades_too, offers_once }
 import ./outcome { Trade, is_circle, next_seat }
 import ./rules {
-  follows_rules, has_left, has_traded, is_first, is_unheld, turn, was_taken, holder_trades_first,
-  is_allowed, is_favorite, is_finished, is_outcome, item_of, rank, reports,
+  follows_rules, has_left, has_traded, holder_trades_first, is_allowed, is_favorite, is_finished,
+  is_first, is_outcome, is_unheld, item_of, rank, reports, turn, was_taken,
 }
 
 // A holder ranks having nothing below the item that they brought, so this covers that too.

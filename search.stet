@@ -11,8 +11,8 @@ import ./ledger { Ledger, maps_agree }
 import ./market { Market, Person, Roster }
 import ./outcome { Explanation, Outcome, Right, Trade, is_circle }
 import ./rules {
-  follows_rules, has_left, holder_trades_first, is_allowed, is_finished, is_first, is_outcome,
-  item_of, explains, is_unheld, reports, past_is_kept, rank,
+  explains, follows_rules, has_left, holder_trades_first, is_allowed, is_finished, is_first,
+  is_outcome, is_unheld, item_of, past_is_kept, rank, reports,
 }
 
 // A person is a position in the market's `people`.
@@ -25,6 +25,7 @@ type Search {
   missed: List<List<Trade>>,
 }
 
+// Trades until everyone has left. Someone who joined an earlier path has left already.
 internal fn trade_all(market: Market, roster: Roster) -> Outcome {
   proved require market.is_consistent() and roster.describes(market)
   claim terminates
@@ -57,8 +58,8 @@ fn Search.follow_from(edit self, market: Market, roster: Roster, first: Size) {
 
   @join(first)
   while not @path.is_empty() {
+    // Each step keeps the rules, and either brings in someone new or shortens the path.
     invariant @is_sound(market)
-    invariant @joined_at[first] is not none and nobody_rejoins(old @joined_at, @joined_at)
     decreases (unjoined(@joined_at), @path.size)
 
     @step(market, roster)
@@ -134,6 +135,7 @@ fn Search.has_traded(self, market: Market, person: Size) -> Bool {
   @ledger.by_person.has(market.people[person].name)
 }
 
+// Returns the best item that a person isn't yet known to have missed.
 fn Search.choice(self, market: Market, person: Size) -> Str? {
   require person < market.people.size, person < @missed.size
 
@@ -183,6 +185,8 @@ fn Search.close_circle(edit self, market: Market, roster: Roster, start: Size) {
   var trades = List<Trade>()
   for depth in start..@path.size {
     invariant trades.size == depth - start
+
+    // Each trade so far is one that the rules allow.
     invariant every seat, trade in trades { @is_trade_at(market, start, start + seat, trade) }
 
     proof @pointer_is_allowed(market, roster, start, depth)
@@ -196,6 +200,7 @@ fn Search.close_circle(edit self, market: Market, roster: Roster, start: Size) {
   proof stays_sound(market, old self, self, made)
 }
 
+// Returns the trade that a person makes if they get what they point at.
 fn Search.trade_of(self, market: Market, roster: Roster, person: Size) -> Trade {
   proved require @is_sound(market) and roster.describes(market)
   proved require @path.has(person) and @choice(market, person) is not none

@@ -70,6 +70,7 @@ proof fn Runs.liar_gains_nothing(self) {
   }
 }
 
+// The induction: every circle that the liar waits through forms again.
 proof fn Runs.circles_repeat(self, circle: Int) {
   require @are_complete() and @liar_waits(circle)
   decreases circle
@@ -113,6 +114,7 @@ proof fn Runs.circle_repeats(self, circle: Int, time: Int) {
       if @trades_at(leaving.person, time) {
         @all_trade(circle, time, leaving)
       } else if @real.by_person.get(leaving.offered_by) is some(next) {
+        // They left with nothing, so their item has just gone, and its offerer with it.
         @all_trade(circle, time, next)
       }
     }
@@ -164,12 +166,8 @@ proof fn Runs.offers_what_is_gone(self, circle: Int, position: Int, offer: Trade
   offerer_trades_too(@lied, offer)
   if @lied.by_person.get(offer.offered_by) is some(again) {
     person = @market.people[position]
-    prove position != @liar and @misreported.people[position] == person
     gets_best_remaining(@misreported, @lied, person)
-    if not has_traded(@real, person.name, circle) {
-      prove person.ranking.has(again.item)
-      @same_winner(circle, again)
-    }
+    if not has_traded(@real, person.name, circle) { @same_winner(circle, again) }
 
     prove has_traded(@real, offer.offered_by, circle)
     offers_once(@lied, again)
@@ -219,7 +217,6 @@ proof fn Runs.item_remains(self, circle: Int, time: Int, trade: Trade) {
       and @trades_at(trade.offered_by, time)
   }
 
-  maps_agree(@real)
   maps_agree(@lied)
   offerer_trades_too(@real, trade)
   if @lied.by_item.get(trade.item) is some(again) and again.circle <= time {
@@ -230,6 +227,7 @@ proof fn Runs.item_remains(self, circle: Int, time: Int, trade: Trade) {
   }
 }
 
+// The first of the circle's people to leave either trades, or sees their item traded.
 proof fn Runs.leaves_by_a_trade(self, circle: Int, time: Int, trade: Trade) {
   require @has_reached(circle)
     and @are_all_present(circle, time)
@@ -251,22 +249,20 @@ proof fn Runs.passes_it_on(self, circle: Int, time: Int, trade: Trade) {
   require @trades_at(trade.person, time)
   claim @repeats(trade) and @trades_at(trade.offered_by, time)
 
-  maps_agree(@real)
   maps_agree(@lied)
   person = @misreported.people[@member(circle, trade)]
   @item_remains(circle, time, trade)
   gets_best_remaining(@misreported, @lied, person)
+
+  // They do no worse, and the next step shows that they do no better.
   prove rank(person, item_of(@lied, person.name)) <= rank(person, trade.item)
   if @lied.by_person.get(person.name) is some(again)
       and rank(person, again.item) < rank(person, trade.item) {
-    prove person.ranking[rank(person, again.item)] == again.item
     @same_winner(circle, again)
   }
-
-  prove rank(person, item_of(@lied, person.name)) >= rank(person, trade.item)
-  prove item_of(@lied, person.name) == trade.item
 }
 
+// Once one of the circle's people trades, the same goes for the next, and so all the way round.
 proof fn Runs.all_trade(self, circle: Int, time: Int, first: Trade) {
   require @has_reached(circle)
     and @are_all_present(circle, time)
@@ -279,9 +275,6 @@ proof fn Runs.all_trade(self, circle: Int, time: Int, first: Trade) {
 
   maps_agree(@real)
   trades = @real.circles[circle].trades
-  prove is_circle(trades, circle)
-    and trades.has(first)
-    and every trade in trades { @real.has(trade) and trade.circle == circle }
   prove every trade in trades {
     if @trades_at(trade.person, time) { @repeats(trade) and @trades_at(trade.offered_by, time) }
   } by {

@@ -25,12 +25,7 @@ proof fn gets_best_remaining(market: Market, ledger: Ledger, person: Person) {
       and trade.circle < circle_of(ledger, person.name)
   }
 
-  maps_agree(ledger)
   holder_trades_first(market, ledger, person)
-  if ledger.by_person.get(person.name) is some(own) {
-    prove is_allowed(market, ledger, own)
-    prove is_favorite(ledger, person, own)
-  }
 }
 
 proof fn run_allocates(market: Market, ledger: Ledger, outcome: Outcome) {
@@ -55,7 +50,6 @@ proof fn run_is_efficient(
   require not helps_someone(market, other, outcome.holdings)
   claim not helps_someone(market, outcome.holdings, other)
 
-  prove every name: Text { outcome.holdings.get(name) == item_of(ledger, name) }
   prove every person in market.people {
     other.get(person.name) == item_of(ledger, person.name)
   } by {

@@ -8,7 +8,6 @@ internal proof fn holder_trades_first(market: Market, ledger: Ledger, person: Pe
     has_traded(ledger, person.name, trade.circle + 1)
   }
 
-  maps_agree(ledger)
   if person.holds is some(item) and ledger.by_item.get(item) is some(trade) {
     offerer_trades_too(ledger, trade)
     prove is_allowed(market, ledger, trade)
@@ -26,17 +25,5 @@ internal proof fn past_is_kept(market: Market, before: Ledger, after: Ledger, tr
 
   prove every _, trade in after.by_person { is_allowed(market, after, trade) } by {
     prove is_allowed(market, before, trade)
-    stays_allowed(market, before, after, trades, trade)
   }
-}
-
-proof fn stays_allowed(
-  market: Market,
-  before: Ledger,
-  after: Ledger,
-  trades: [Trade],
-  trade: Trade,
-) {
-  require after.extends(before, trades) and is_allowed(market, before, trade)
-  claim is_allowed(market, after, trade)
 }

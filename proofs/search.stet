@@ -95,6 +95,7 @@ spec fn Search.is_trade_at(self, market: Market, start: Int, depth: Int, trade: 
     and is_allowed(market, @ledger, trade)
 }
 
+// Each pointer in the circle is one that the rules allow.
 proof fn Search.pointer_is_allowed(self, market: Market, roster: Roster, start: Size, depth: Size) {
   require @is_sound(market) and roster.describes(market) and @leads_back(market, roster, start)
   require start <= depth < @path.size
@@ -113,6 +114,7 @@ spec fn Search.are_trades_from(self, market: Market, start: Int, trades: [Trade]
     and every seat, trade in trades { @is_trade_at(market, start, start + seat, trade) }
 }
 
+// The trades form a loop of people and items that haven't traded before.
 proof fn Search.is_closed(self, market: Market, start: Size, trades: [Trade]) {
   require @is_sound(market) and @are_trades_from(market, start, trades)
   claim is_circle(trades, @ledger.circles.size)
@@ -121,6 +123,7 @@ proof fn Search.is_closed(self, market: Market, start: Size, trades: [Trade]) {
   }
 }
 
+// Recording the circle and cutting it off the path leaves the search sound.
 proof fn stays_sound(market: Market, before: Search, after: Search, trades: [Trade]) {
   require before.is_sound(market) and before.are_trades_from(market, after.path.size, trades)
   require after.path == before.path[..after.path.size]
