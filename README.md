@@ -1,3 +1,75 @@
 # circles
 
-Reassigns offices, lockers or shifts by top trading cycles. SPEC.md describes it, and NOTES.md lists its rules.
+Reassigns items that people already hold, such as offices, lockers or shifts, so that nobody ends up worse off for taking part. There may be vacant items and newcomers too.
+
+It uses top trading cycles. Each person points at their favorite remaining item. Each item points at its holder, or if it has none left in the market, at the first person in priority. The people in a circle get the items that they point at and leave, and this repeats until nobody is pointing.
+
+## Using it
+Add the package to your program with `stet add PATH local/circles`, where PATH is this folder.
+
+```stet
+import local/circles { Market, Person }
+
+fn main() {
+  market = Market {
+    items: ["attic", "corner", "garden"],
+    people: [
+      Person { name: "Ann", holds: "attic", ranking: ["corner", "garden"] },
+      Person { name: "Bo", holds: "corner", ranking: ["corner"] },
+      Person { name: "Cy", ranking: ["corner", "attic"] },  // A newcomer holds nothing.
+    ],
+    priority: ["Cy", "Ann", "Bo"],
+  }
+
+  outcome = circles.reassign(market)
+  Console.print("Ann moves to: {outcome.holdings.get("Ann") else "nowhere"}")
+  for position, circle in outcome.circles { Console.print("Circle {position + 1}: {circle}") }
+  Console.print("{outcome.explanations["Cy"]}")
+}
+```
+```text
+Ann moves to: garden
+Circle 1: Bo keeps corner
+Circle 2: Cy gets attic from Ann; Ann gets garden through Cy's priority
+Cy gets attic from Ann in circle 2.
+  Choice 1 went in circle 1: Bo keeps corner.
+```
+
+demo/main.stet is a larger example.
+
+A `Market` has:
+
+| Field | What it is |
+|-|-|
+| `items` | Every item, whether it's held or vacant. |
+| `people` | Each person's name, the item that they hold if any, and their ranking, best first. Nobody is given an item that they didn't list, except that a holder who misses all their choices keeps their own. |
+| `priority` | Everyone's name, once. It decides who may claim a vacant item, and never takes an item from its holder. |
+
+The `Outcome` has:
+
+| Field | What it is |
+|-|-|
+| `holdings` | Each person's new item, by name. A newcomer who got nothing isn't in it. |
+| `circles` | The circles, in the order in which they traded. Each `Trade` in one says who got which item, who offered it, and whether as its holder or as the first in priority. |
+| `explanations` | For everyone, by name: the trade that they `got`, and for each item that they ranked higher, the trade that they `missed` it to. |
+| `vacant` | The items that nobody ends up with. |
+
+Trades, circles and explanations print as sentences. A trade's `circle` is a position in `circles`, from 0, while the sentences count from 1.
+
+`reassign` fails with a `Problem`, which names who and what is at fault, if the market contradicts itself. That is, a name is repeated in a list, an item has two holders, a holding or a ranking has an unknown item, or `priority` isn't just the market's people.
+
+## What's proved
+These hold for every market, of any size. promises.stet states the first five, and circles.stet the last two, in terms that rules.stet and market.stet define.
+
+- Nobody gets an item that they rank below the one they brought, or an item that they neither listed nor brought. A holder always ends up with an item.
+- No item ends with two holders.
+- No further trade could help someone without hurting someone else, even one that uses the vacant items.
+- A person who misreports their ranking, while everything else stays the same, never gets an item that they truly prefer. This says nothing about people who misreport together.
+- Each item that someone ranked above their result is explained by a real trade that gave it to someone else, in an earlier circle than any of their own.
+- Each circle is one that the rules above allow at that point, and the holdings and vacant items are just what the circles leave.
+- `reassign` always ends, never panics, and fails exactly when the market contradicts itself.
+
+## What's only tested
+- Which circle is listed first when there are several, which `Problem` is reported, and the wording of the sentences.
+- That the outcome is the same as when all of a round's circles trade at once. It's compared with a plain version on every market of three people and three items, and on random larger ones.
+- That time and memory grow in step with the number of people, items and ranking entries. On one core, 300,000 people with short rankings take about a second, and 1,000 who each rank 1,000 items take a tenth of that.
