@@ -77,6 +77,41 @@ pub type Problem =
   | repeated_in_priority(person: Text)
   | missing_from_priority(person: Text)
 
+// Whether the people and the item that a problem names are at fault in just the way that it says.
+pub spec fn Market.has_problem(self, problem: Problem) -> Bool {
+  match problem {
+    :repeated_item(item) => has_twice(@items, item)
+    :repeated_person(name) => any i, person in @people {
+      person.name == name and any j in 0..i { @people[j].name == name }
+    }
+    :holds_unknown_item(name, item) => not @items.has(item)
+      and any person in @people { person.name == name and person.holds == item }
+    :two_holders(item, first, second) => first != second and any i, person in @people {
+      person.name == second
+        and person.holds == item
+        and any j in 0..i { @people[j].name == first and @people[j].holds == item }
+    }
+    :ranks_unknown_item(name, item) => not @items.has(item)
+      and any person in @people { person.name == name and person.ranking.has(item) }
+    :ranks_item_twice(name, item) => any person in @people {
+      person.name == name and has_twice(person.ranking, item)
+    }
+    :unknown_in_priority(name) => @priority.has(name) and not @has_person(name)
+    :repeated_in_priority(name) => has_twice(@priority, name)
+    :missing_from_priority(name) => @has_person(name) and not @priority.has(name)
+  }
+}
+
+pub spec fn Market.has_person(self, name: Text) -> Bool {
+  any person in @people { person.name == name }
+}
+
+pub spec fn has_twice(names: [Text], name: Text) -> Bool {
+  any i, each in names {
+    each == name and any j in 0..i { names[j] == name }
+  }
+}
+
 Problem is Shown {
   fn text(self) -> Text {
     match self {
@@ -113,6 +148,10 @@ internal spec fn lists_priority(order: [Size], market: Market) -> Bool {
   }
 }
 
+spec fn lists_items(set: Set<Text>, items: [Text]) -> Bool {
+  every item: Text { set.has(item) == items.has(item) }
+}
+
 spec fn lists_positions(positions: Map<Text, Size>, people: [Person]) -> Bool {
   (every name, position in positions { position < people.size and people[position].name == name })
     and every position, person in people { positions.get(person.name) == position }
@@ -121,35 +160,36 @@ spec fn lists_positions(positions: Map<Text, Size>, people: [Person]) -> Bool {
 // Checks a market, and fails with the first problem that it finds.
 internal fn check(market: Market) -> Roster fails Problem {
   claim fails == not market.is_consistent()
+  claim if fails problem { market.has_problem(problem) }
   claim if succeeds { result.describes(market) }
 
-  items = item_set(market.items)
-  positions = positions_by_name(market.people)
-  holders = holders_by_item(market.people, items)
-  for person in market.people { check_ranking(person, items) }
+  items = item_set(market)
+  positions = positions_by_name(market)
+  holders = holders_by_item(market, items)
+  for person in market.people { check_ranking(market, person, items) }
   Roster { holders, priority: priority_positions(market, positions) }
 }
 
-fn item_set(items: [Text]) -> Set<Text> fails Problem {
-  claim fails == not is_distinct(items)
-  claim if succeeds {
-    every item: Text { result.has(item) == items.has(item) }
-  }
+fn item_set(market: Market) -> Set<Text> fails Problem {
+  claim fails == not is_distinct(market.items)
+  claim if fails problem { market.has_problem(problem) }
+  claim if succeeds { lists_items(result, market.items) }
 
   var seen = Set<Text>()
-  for item in items {
+  for item in market.items {
     if not seen.add(item) { fail :repeated_item(item) }
   }
 
   seen
 }
 
-fn positions_by_name(people: [Person]) -> Map<Text, Size> fails Problem {
-  claim fails == not has_distinct_names(people)
-  claim if succeeds { lists_positions(result, people) }
+fn positions_by_name(market: Market) -> Map<Text, Size> fails Problem {
+  claim fails == not has_distinct_names(market.people)
+  claim if fails problem { market.has_problem(problem) }
+  claim if succeeds { lists_positions(result, market.people) }
 
   var positions = Map<Text, Size>()
-  for position, person in people {
+  for position, person in market.people {
     if positions.has(person.name) { fail :repeated_person(person.name) }
     positions[person.name] = position
   }
@@ -157,26 +197,35 @@ fn positions_by_name(people: [Person]) -> Map<Text, Size> fails Problem {
   positions
 }
 
-fn holders_by_item(people: [Person], items: Set<Text>) -> Map<Text, Size> fails Problem {
-  claim fails == not has_sound_holdings(people, items.keys())
-  claim if succeeds { lists_holders(result, people) }
+fn holders_by_item(market: Market, items: Set<Text>) -> Map<Text, Size> fails Problem {
+  proved require lists_items(items, market.items) and has_distinct_names(market.people)
+  claim fails == not has_sound_holdings(market.people, market.items)
+  claim if fails problem { market.has_problem(problem) }
+  claim if succeeds { lists_holders(result, market.people) }
 
   var holders = Map<Text, Size>()
-  for position, person in people {
+  for position, person in market.people {
     item = person.holds else continue
     if not items.has(item) { fail :holds_unknown_item(person.name, item) }
-    if holders.get(item) is some(first) { fail :two_holders(item, people[first].name, person.name) }
+    if holders.get(item) is some(first) {
+      fail :two_holders(item, market.people[first].name, person.name)
+    }
+
     holders[item] = position
   }
 
   holders
 }
 
-fn check_ranking(person: Person, items: Set<Text>) fails Problem {
-  claim fails == not has_sound_ranking(person, items.keys())
+fn check_ranking(market: Market, person: Person, items: Set<Text>) fails Problem {
+  proved require lists_items(items, market.items) and market.people.has(person)
+  claim fails == not has_sound_ranking(person, market.items)
+  claim if fails problem { market.has_problem(problem) }
 
   var seen = Set<Str>()
-  for item in person.ranking {
+  for place, item in person.ranking {
+    invariant every earlier in seen { person.ranking[..place].has(earlier) }
+
     if not items.has(item) { fail :ranks_unknown_item(person.name, item) }
     if not seen.add(item) { fail :ranks_item_twice(person.name, item) }
   }
@@ -185,10 +234,13 @@ fn check_ranking(person: Person, items: Set<Text>) fails Problem {
 fn priority_positions(market: Market, positions: Map<Text, Size>) -> List<Size> fails Problem {
   proved require lists_positions(positions, market.people)
   claim fails == not names_everyone_once(market.priority, market.people)
+  claim if fails problem { market.has_problem(problem) }
   claim if succeeds { lists_priority(result, market) }
 
   var order = List<Size>(), seen = Set<Text>()
-  for name in market.priority {
+  for turn, name in market.priority {
+    invariant every earlier in seen { market.priority[..turn].has(earlier) }
+
     position = positions.get(name) else fail :unknown_in_priority(name)
     if not seen.add(name) { fail :repeated_in_priority(name) }
     order.push(position)
