@@ -13,11 +13,12 @@
 5. Each circle is a real one: its people point at their favorite remaining items, and each item at its holder or else the first person in priority.
 6. Every choice that someone missed is explained by the earlier trade that took it.
 7. A market that contradicts itself is refused, and every other market is accepted.
+8. A refusal is true: whoever and whatever it names is at fault in the way that it says.
 
 ## Other rules
 - Names are compared byte for byte, so "Attic" and "attic" are two items. A person and an item may share a name.
 - All of a ranking is checked, including the part below the item that's held, which can't affect the outcome.
-- A market with several problems is refused for the first that's found: among the items, then the people, their holdings, their rankings and the priority order.
+- A market with several problems is refused for the first that's found: among the items, then the people, their holdings, their rankings and the priority order. Each list is read from its start, and someone who's missing from the priority order is found last.
 - An item that its holder leaves behind is vacant from then on. Only an item that nobody takes is in `vacant`, in the order of the market's items.
 - Keeping your item, or claiming a vacant one outright, is a circle of one. A newcomer who gets nothing is in no circle.
 - A circle's trades begin with the person at whom the pointers from the first in priority entered it.

@@ -59,7 +59,7 @@ Trades, circles and explanations print as sentences. A trade's `circle` is a pos
 `reassign` fails with a `Problem`, which names who and what is at fault, if the market contradicts itself. That is, a name is repeated in a list, an item has two holders, a holding or a ranking has an unknown item, or `priority` isn't just the market's people.
 
 ## What's proved
-These hold for every market, of any size. promises.stet states the first five, and circles.stet the last two, in terms that rules.stet and market.stet define.
+These hold for every market, of any size. promises.stet states the first five, and circles.stet the last three, in terms that rules.stet and market.stet define.
 
 - Nobody gets an item that they rank below the one they brought, or an item that they neither listed nor brought. A holder always ends up with an item.
 - No item ends with two holders.
@@ -68,8 +68,9 @@ These hold for every market, of any size. promises.stet states the first five, a
 - Each item that someone ranked above their result is explained by a real trade that gave it to someone else, in an earlier circle than any of their own.
 - Each circle is one that the rules above allow at that point, and the holdings and vacant items are just what the circles leave.
 - `reassign` always ends, never panics, and fails exactly when the market contradicts itself.
+- A refusal is true: the people and the item that it names are at fault in the way that it says. It's also from the first part of the market that has a problem, of the items, the people, their holdings, their rankings and the priority order.
 
 ## What's only tested
-- Which circle is listed first when there are several, which `Problem` is reported, and the wording of the sentences.
+- Which circle is listed first when there are several, which `Problem` is reported when one part of the market has several, and the wording of the sentences.
 - That the outcome is the same as when all of a round's circles trade at once. It's compared with a plain version on every market of three people and three items, and on random larger ones.
 - That time and memory grow in step with the number of people, items and ranking entries. On one core, 300,000 people with short rankings take about a second, and 1,000 who each rank 1,000 items take a tenth of that.

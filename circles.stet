@@ -28,7 +28,10 @@ pub type Right = outcomes.Right
 // itself.
 pub fn reassign(market: Market) -> Outcome fails Problem {
   claim fails == not market.is_consistent()
-  claim if fails problem { market.has_problem(problem) }
+  claim if fails problem {
+    market.has_problem(problem) and market.has_nothing_before(problem)
+  }
+
   claim if succeeds { rules.is_outcome(market, result) }
   claim terminates
 

@@ -102,6 +102,24 @@ pub spec fn Market.has_problem(self, problem: Problem) -> Bool {
   }
 }
 
+// Whether the market has no problem that belongs to an earlier stage than this one.
+pub spec fn Market.has_nothing_before(self, problem: Problem) -> Bool {
+  every other: Problem {
+    if @has_problem(other) { stage(problem) <= stage(other) }
+  }
+}
+
+// The items are checked first, then the people, their holdings, their rankings and the priority.
+pub spec fn stage(problem: Problem) -> Int {
+  match problem {
+    :repeated_item(_) => 1
+    :repeated_person(_) => 2
+    :holds_unknown_item(_, _) | :two_holders(_, _, _) => 3
+    :ranks_unknown_item(_, _) | :ranks_item_twice(_, _) => 4
+    :unknown_in_priority(_) | :repeated_in_priority(_) | :missing_from_priority(_) => 5
+  }
+}
+
 pub spec fn Market.has_person(self, name: Text) -> Bool {
   any person in @people { person.name == name }
 }
@@ -160,7 +178,10 @@ spec fn lists_positions(positions: Map<Text, Size>, people: [Person]) -> Bool {
 // Checks a market, and fails with the first problem that it finds.
 internal fn check(market: Market) -> Roster fails Problem {
   claim fails == not market.is_consistent()
-  claim if fails problem { market.has_problem(problem) }
+  claim if fails problem {
+    market.has_problem(problem) and market.has_nothing_before(problem)
+  }
+
   claim if succeeds { result.describes(market) }
 
   items = item_set(market)
@@ -172,7 +193,7 @@ internal fn check(market: Market) -> Roster fails Problem {
 
 fn item_set(market: Market) -> Set<Text> fails Problem {
   claim fails == not is_distinct(market.items)
-  claim if fails problem { market.has_problem(problem) }
+  claim if fails problem { market.has_problem(problem) and stage(problem) == 1 }
   claim if succeeds { lists_items(result, market.items) }
 
   var seen = Set<Text>()
@@ -185,7 +206,7 @@ fn item_set(market: Market) -> Set<Text> fails Problem {
 
 fn positions_by_name(market: Market) -> Map<Text, Size> fails Problem {
   claim fails == not has_distinct_names(market.people)
-  claim if fails problem { market.has_problem(problem) }
+  claim if fails problem { market.has_problem(problem) and stage(problem) == 2 }
   claim if succeeds { lists_positions(result, market.people) }
 
   var positions = Map<Text, Size>()
@@ -200,7 +221,7 @@ fn positions_by_name(market: Market) -> Map<Text, Size> fails Problem {
 fn holders_by_item(market: Market, items: Set<Text>) -> Map<Text, Size> fails Problem {
   proved require lists_items(items, market.items) and has_distinct_names(market.people)
   claim fails == not has_sound_holdings(market.people, market.items)
-  claim if fails problem { market.has_problem(problem) }
+  claim if fails problem { market.has_problem(problem) and stage(problem) == 3 }
   claim if succeeds { lists_holders(result, market.people) }
 
   var holders = Map<Text, Size>()
@@ -220,7 +241,7 @@ fn holders_by_item(market: Market, items: Set<Text>) -> Map<Text, Size> fails Pr
 fn check_ranking(market: Market, person: Person, items: Set<Text>) fails Problem {
   proved require lists_items(items, market.items) and market.people.has(person)
   claim fails == not has_sound_ranking(person, market.items)
-  claim if fails problem { market.has_problem(problem) }
+  claim if fails problem { market.has_problem(problem) and stage(problem) == 4 }
 
   var seen = Set<Str>()
   for place, item in person.ranking {
@@ -234,7 +255,7 @@ fn check_ranking(market: Market, person: Person, items: Set<Text>) fails Problem
 fn priority_positions(market: Market, positions: Map<Text, Size>) -> List<Size> fails Problem {
   proved require lists_positions(positions, market.people)
   claim fails == not names_everyone_once(market.priority, market.people)
-  claim if fails problem { market.has_problem(problem) }
+  claim if fails problem { market.has_problem(problem) and stage(problem) == 5 }
   claim if succeeds { lists_priority(result, market) }
 
   var order = List<Size>(), seen = Set<Text>()
