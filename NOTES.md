@@ -4,12 +4,13 @@
 - **What does a ranking that leaves items out mean?** The spec doesn't say that rankings are complete. We take an item that's left out as one that the person won't accept. The exception is the item that they brought, which comes just after all that they listed.
 - **In what order do circles come when several exist at once?** We start at the first person in priority who's still pointing, follow the pointers, and trade the circle that they lead to. Any other order would give the same holdings.
 - **May the priority order leave people out?** We refuse that, even for holders, since any place that we chose for them could decide who gets a vacant item.
+- **Does "misreporting never earns a better item" cover a group?** We take it to mean that none of the group gains unless another of them loses. The spec's way of trading can't promise more: someone first in priority can take an item that they don't want, leave theirs to a friend, and swap in private afterward.
 
 ## Rules that must always hold
 1. Nobody gets an item that they rank below the one they brought, and nobody who brought one leaves with nothing.
 2. No item ends with two holders.
 3. No further trade could help someone without hurting someone else.
-4. Misreporting a ranking never earns a better item.
+4. Misreporting a ranking never earns a better item. People who misreport together change nobody's item, unless one of them loses by it.
 5. Each circle is a real one: its people point at their favorite remaining items, and each item at its holder or else the first person in priority.
 6. Every choice that someone missed is explained by the earlier trade that took it.
 7. A market that contradicts itself is refused, and every other market is accepted.

@@ -59,12 +59,13 @@ Trades, circles and explanations print as sentences. A trade's `circle` is a pos
 `reassign` fails with a `Problem`, which names who and what is at fault, if the market contradicts itself. That is, a name is repeated in a list, an item has two holders, a holding or a ranking has an unknown item, or `priority` isn't just the market's people.
 
 ## What's proved
-These hold for every market, of any size. promises.stet states the first five, and circles.stet the last three, in terms that rules.stet and market.stet define.
+These hold for every market, of any size. promises.stet states the first six, and circles.stet the last three, in terms that rules.stet and market.stet define.
 
 - Nobody gets an item that they rank below the one they brought, or an item that they neither listed nor brought. A holder always ends up with an item.
 - No item ends with two holders.
 - No further trade could help someone without hurting someone else, even one that uses the vacant items.
-- A person who misreports their ranking, while everything else stays the same, never gets an item that they truly prefer. This says nothing about people who misreport together.
+- A person who misreports their ranking, while everything else stays the same, never gets an item that they truly prefer.
+- When any number of people misreport their rankings together, either one of them gets something that they truly like less, or everyone in the market gets the same as before. So none of them gains unless another of them loses. This doesn't cover swapping items or paying each other afterward, by which a group can gain, or lying about who holds what.
 - Each item that someone ranked above their result is explained by a real trade that gave it to someone else, in an earlier circle than any of their own.
 - Each circle is one that the rules above allow at that point, and the holdings and vacant items are just what the circles leave.
 - `reassign` always ends, never panics, and fails exactly when the market contradicts itself.

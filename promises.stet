@@ -70,16 +70,29 @@ pub proof fn misreporting_never_pays(market: Market, misreported: Market, liar: 
       >= rank(person, honest.holdings.get(person.name))
   }
 
-  if reassign(market) returns honest and reassign(misreported) returns dishonest {
+  misreporting_together_never_pays(market, misreported)
+}
+
+// However many people misreport, either one of them loses by it, or everyone in the market gets
+// just what they would have. So none of them can gain unless another of them loses.
+pub proof fn misreporting_together_never_pays(market: Market, misreported: Market) {
+  require differs_only_in_rankings(market, misreported)
+  claim if reassign(market) returns honest and reassign(misreported) returns dishonest {
+    hurts_a_liar(market, misreported, honest.holdings, dishonest.holdings)
+      or every name: Text { dishonest.holdings.get(name) == honest.holdings.get(name) }
+  }
+
+  if reassign(market) returns honest
+      and reassign(misreported) returns dishonest
+      and not hurts_a_liar(market, misreported, honest.holdings, dishonest.holdings) {
     prove every real: Ledger {
       every lied: Ledger {
         if is_run(market, real, honest) and is_run(misreported, lied, dishonest) {
-          rank(person, dishonest.holdings.get(person.name))
-            >= rank(person, honest.holdings.get(person.name))
+          every name: Text { dishonest.holdings.get(name) == honest.holdings.get(name) }
         }
       }
     } by {
-      Runs { market, misreported, liar, real, lied }.liar_gains_nothing()
+      Runs { market, misreported, real, lied }.nothing_changes()
     }
   }
 }
@@ -121,15 +134,35 @@ pub spec fn took_place(outcome: Outcome, trade: Trade) -> Bool {
 
 // Whether two markets are the same, except perhaps for the ranking of the person at one position.
 pub spec fn differs_in_one_ranking(market: Market, other: Market, position: Int) -> Bool {
+  differs_only_in_rankings(market, other)
+    and 0 <= position < market.people.size
+    and every each, person in market.people {
+      each == position or other.people[each].ranking == person.ranking
+    }
+}
+
+// Whether two markets are the same, except perhaps for anyone's ranking.
+pub spec fn differs_only_in_rankings(market: Market, other: Market) -> Bool {
   other.items == market.items
     and other.priority == market.priority
     and other.people.size == market.people.size
-    and 0 <= position < market.people.size
-    and every each, person in market.people {
-      other.people[each].name == person.name
-        and other.people[each].holds == person.holds
-        and (each == position or other.people[each].ranking == person.ranking)
+    and every position, person in market.people {
+      other.people[position].name == person.name and other.people[position].holds == person.holds
     }
+}
+
+// Whether someone who misreported would truly rather have their item in `honest`.
+pub spec fn hurts_a_liar(
+  market: Market,
+  misreported: Market,
+  honest: Map<Text, Text>,
+  dishonest: Map<Text, Text>,
+) -> Bool {
+  any position, person in market.people {
+    misreported.people.get(position) is some(reported)
+      and reported.ranking != person.ranking
+      and rank(person, dishonest.get(person.name)) > rank(person, honest.get(person.name))
+  }
 }
 
 // Whether these holdings give the market's items to its people, and none to two of them.

@@ -1,15 +1,24 @@
-// Why misreporting never pays. Anything that a person prefers to their honest result goes to a
-// circle that trades while they're still waiting. By induction on those circles, each one forms
-// again whatever that person reports, though perhaps at another time, and so takes the same items.
+// Why misreporting never pays. Suppose that nobody who misreports loses by it. By induction on the
+// honest run's circles, each one then forms again, though perhaps at another time. Its honest
+// people point as they did before. A liar in it can't do better, since all that's better goes to
+// the earlier circles, and doesn't do worse, so they too take the same item.
 part of promises
 
-// A run of the true market, and one in which the liar's ranking was changed.
-spec data Runs { market: Market, misreported: Market, liar: Size, real: Ledger, lied: Ledger }
+// A run of the true market, and one in which some rankings were changed.
+spec data Runs { market: Market, misreported: Market, real: Ledger, lied: Ledger }
 
 spec fn Runs.are_complete(self) -> Bool {
-  differs_in_one_ranking(@market, @misreported, @liar)
+  differs_only_in_rankings(@market, @misreported)
     and is_complete(@market, @real)
     and is_complete(@misreported, @lied)
+    and @no_liar_loses()
+}
+
+spec fn Runs.no_liar_loses(self) -> Bool {
+  every position, person in @market.people {
+    @misreported.people.get(position) == person
+      or rank(person, item_of(@lied, person.name)) <= rank(person, item_of(@real, person.name))
+  }
 }
 
 // Whether a trade from the honest run is made in the other run too.
@@ -25,15 +34,9 @@ spec fn Runs.repeats_before(self, circle: Int) -> Bool {
   }
 }
 
-// Whether the liar is in the market, but not in this circle of the honest run.
-spec fn Runs.liar_waits(self, circle: Int) -> Bool {
-  liar = @market.people[@liar]
-  0 <= circle < circle_of(@real, liar.name) and not has_left(@real, liar, circle)
-}
-
 // What the induction has when it reaches a circle.
 spec fn Runs.has_reached(self, circle: Int) -> Bool {
-  @are_complete() and @liar_waits(circle) and @repeats_before(circle)
+  @are_complete() and 0 <= circle and @repeats_before(circle)
 }
 
 // Whether someone is still in the other run's market, just before its circle `time`.
@@ -53,31 +56,39 @@ spec fn Runs.trades_at(self, name: Text, time: Int) -> Bool {
   @lied.by_person.get(name) is some(trade) and trade.circle == time
 }
 
-proof fn Runs.liar_gains_nothing(self) {
+proof fn Runs.nothing_changes(self) {
   require @are_complete()
-
-  spec liar = @market.people[@liar]
-  claim rank(liar, item_of(@lied, liar.name)) >= rank(liar, item_of(@real, liar.name))
+  claim every name: Text { item_of(@lied, name) == item_of(@real, name) }
 
   maps_agree(@real)
   maps_agree(@lied)
-  gets_best_remaining(@market, @real, liar)
-  place = rank(liar, item_of(@lied, liar.name))
-  if place < rank(liar, item_of(@real, liar.name))
-      and @real.by_item.get(liar.ranking[place]) is some(trade) {
-    @circles_repeat(trade.circle)
-    prove @repeats(trade)
+  @circles_repeat(@real.circles.size)
+  prove every name, again in @lied.by_person { @real.by_person.has(name) } by {
+    prove is_allowed(@misreported, @lied, again)
+    position = position_of(@misreported, name)
+    prove position < @market.people.size
+    @gains_no_trade(@real.circles.size, position, again)
   }
 }
 
-// The induction: every circle that the liar waits through forms again.
-proof fn Runs.circles_repeat(self, circle: Int) {
-  require @are_complete() and @liar_waits(circle)
-  decreases circle
+// The induction: every circle forms again.
+proof fn Runs.circles_repeat(self, count: Int) {
+  require @are_complete() and 0 <= count <= @real.circles.size
+  decreases count
+  claim @repeats_before(count)
+
+  maps_agree(@real)
+  if count > 0 {
+    @circles_repeat(count - 1)
+    @next_circle_repeats(count - 1)
+  }
+}
+
+proof fn Runs.next_circle_repeats(self, circle: Int) {
+  require @has_reached(circle)
   claim @repeats_before(circle + 1)
 
   maps_agree(@real)
-  if circle > 0 { @circles_repeat(circle - 1) }
   prove every _, trade in @real.by_person {
     if trade.circle == circle { @is_present(trade.person, 0) }
   } by {
@@ -127,17 +138,54 @@ proof fn Runs.circle_repeats(self, circle: Int, time: Int) {
   }
 }
 
-// The position of someone in the circle, who reports the same ranking in both runs.
+// The position of someone in the circle. They're honest, or else get the same item in both runs.
 spec fn Runs.member(self, circle: Int, trade: Trade) -> Int {
-  require @are_complete() and @liar_waits(circle) and @real.has(trade) and trade.circle == circle
+  require @has_reached(circle) and @real.has(trade) and trade.circle == circle
   claim 0 <= result < @market.people.size
   claim @market.people[result].name == trade.person
-    and @misreported.people[result] == @market.people[result]
   claim is_favorite(@real, @market.people[result], trade)
+  claim @misreported.people[result] == @market.people[result]
+    or item_of(@lied, trade.person) == trade.item
+  claim rank(@misreported.people[result], trade.item) <= @misreported.people[result].ranking.size
 
   prove is_allowed(@market, @real, trade)
 
-  position_of(@market, trade.person)
+  position = position_of(@market, trade.person)
+  prove position < @market.people.size
+  proof @gets_no_better(circle, position, trade)
+  proof gets_best_remaining(@misreported, @lied, @misreported.people[position])
+
+  position
+}
+
+// All that one of the circle's people would rather have goes to the earlier circles again.
+proof fn Runs.gets_no_better(self, circle: Int, position: Int, trade: Trade) {
+  require @has_reached(circle) and @real.has(trade) and trade.circle == circle
+  require 0 <= position < @market.people.size and @market.people[position].name == trade.person
+
+  spec person = @market.people[position]
+  claim rank(person, item_of(@lied, person.name)) >= rank(person, trade.item)
+
+  maps_agree(@lied)
+  gets_best_remaining(@market, @real, person)
+  if @lied.by_person.get(person.name) is some(again)
+      and rank(person, again.item) < rank(person, trade.item) {
+    @same_winner(circle, again)
+  }
+}
+
+// A newcomer who had left with nothing before the circle gets nothing in the other run either.
+proof fn Runs.gains_no_trade(self, circle: Int, position: Int, again: Trade) {
+  require @has_reached(circle) and @lied.has(again) and 0 <= position < @market.people.size
+  require @market.people[position].name == again.person
+    and has_left(@real, @market.people[position], circle)
+  claim has_traded(@real, again.person, circle)
+
+  person = @market.people[position]
+  gets_best_remaining(@market, @real, person)
+  gets_best_remaining(@misreported, @lied, @misreported.people[position])
+  prove rank(person, again.item) <= person.ranking.size
+  if not has_traded(@real, person.name, circle) { @same_winner(circle, again) }
 }
 
 spec fn position_of(market: Market, name: Text) -> Int {
@@ -165,11 +213,7 @@ proof fn Runs.offers_what_is_gone(self, circle: Int, position: Int, offer: Trade
   maps_agree(@lied)
   offerer_trades_too(@lied, offer)
   if @lied.by_person.get(offer.offered_by) is some(again) {
-    person = @market.people[position]
-    gets_best_remaining(@misreported, @lied, person)
-    if not has_traded(@real, person.name, circle) { @same_winner(circle, again) }
-
-    prove has_traded(@real, offer.offered_by, circle)
+    @gains_no_trade(circle, position, again)
     offers_once(@lied, again)
   }
 
@@ -250,16 +294,14 @@ proof fn Runs.passes_it_on(self, circle: Int, time: Int, trade: Trade) {
   claim @repeats(trade) and @trades_at(trade.offered_by, time)
 
   maps_agree(@lied)
-  person = @misreported.people[@member(circle, trade)]
+  position = @member(circle, trade)
+  person = @market.people[position]
   @item_remains(circle, time, trade)
-  gets_best_remaining(@misreported, @lied, person)
+  gets_best_remaining(@misreported, @lied, @misreported.people[position])
 
   // They do no worse, and the next step shows that they do no better.
   prove rank(person, item_of(@lied, person.name)) <= rank(person, trade.item)
-  if @lied.by_person.get(person.name) is some(again)
-      and rank(person, again.item) < rank(person, trade.item) {
-    @same_winner(circle, again)
-  }
+  @gets_no_better(circle, position, trade)
 }
 
 // Once one of the circle's people trades, the same goes for the next, and so all the way round.

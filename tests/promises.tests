@@ -65,6 +65,52 @@ test "no other ranking would earn anyone a better item" (seed: u64) {
   }
 }
 
+// Tries every way in which the people from position `next` on could report their rankings.
+fn expect_no_group_gains(
+  market: Market,
+  honest: Map<Text, Text>,
+  edit misreported: Market,
+  next: Size,
+) {
+  if next < market.people.size {
+    for ranking in all_rankings(market.items) {
+      misreported.people[next].ranking = ranking
+      expect_no_group_gains(market, honest, edit misreported, next + 1)
+    }
+
+    return
+  }
+
+  earned = reassign(misreported).holdings
+  liars = market.people.filter(person => not misreported.people.has(person))
+  expect earned == honest or liars.any(liar => {
+    rank(liar, earned.get(liar.name)) > rank(liar, honest.get(liar.name))
+  })
+}
+
+test "people who misreport together change nothing, unless one of them loses" (seed: u64) {
+  market = random_market(seed, 3)
+  var misreported = copy market
+  expect_no_group_gains(market, reassign(market).holdings, edit misreported, 0)
+}
+
+// This is where that promise stops. Ann loses by her lie, but could then swap with Cy in private.
+test "someone who takes a loss can help a friend" {
+  var market = Market {
+    items: ["attic", "garden"],
+    people: [
+      Person { name: "Ann", holds: "attic", ranking: ["attic", "garden"] },
+      Person { name: "Bo", ranking: ["garden"] },
+      Person { name: "Cy", ranking: ["garden", "attic"] },
+    ],
+    priority: ["Ann", "Bo", "Cy"],
+  }
+
+  expect reassign(market).holdings == Map.of_pairs([("Ann", "attic"), ("Bo", "garden")])
+  market.people[0].ranking = ["garden"]
+  expect reassign(market).holdings == Map.of_pairs([("Ann", "garden"), ("Cy", "attic")])
+}
+
 test "every missed choice is explained by an earlier trade" (seed: u64) {
   market = random_market(seed, 20)
   outcome = reassign(market)
