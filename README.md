@@ -71,6 +71,22 @@ These hold for every market, of any size. promises.stet states the first six, an
 - `reassign` always ends, never panics, and fails exactly when the market contradicts itself.
 - A refusal is true: the people and the item that it names are at fault in the way that it says. It's also from the first part of the market that has a problem, of the items, the people, their holdings, their rankings and the priority order.
 
+The promises come with the package. `stet prove deps` proves them again in your project, and your own claims can rest on them:
+
+```stet
+import local/circles { Market, Person, reassign }
+import local/circles/promises
+import local/circles/rules { rank }
+
+fn office_of(market: Market, person: Person) -> Text? {
+  proved require market.people.has(person)
+  claim if succeeds { rank(person, result) <= rank(person, person.holds) }  // Lower is better.
+
+  proof promises.nobody_is_worse_off(market, person)
+  reassign(market).holdings.get(person.name)
+}
+```
+
 ## What's only tested
 - Which circle is listed first when there are several, which `Problem` is reported when one part of the market has several, and the wording of the sentences.
 - That the outcome is the same as when all of a round's circles trade at once. It's compared with a plain version on every market of three people and three items, and on random larger ones.

@@ -1,4 +1,6 @@
-// The spec's promises, stated about `reassign` itself. This file is only here for its proofs.
+// The spec's promises, stated about `reassign` itself. A program can cite them in its own proofs.
+
+pub module
 
 part proofs/promises, proofs/honesty
 

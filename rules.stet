@@ -1,11 +1,12 @@
 // The rules of trading, as the spec words them. These definitions are only used in proofs, and
-// share no code with the search.
+// share no code with the search. The module is public so that callers' claims can use `rank`.
+
+pub module
 
 part proofs/rules
 
+import ./circles { Explanation, Market, Outcome, Person, Trade }
 import ./ledger { Ledger, maps_agree, offerer_trades_too }
-import ./market { Market, Person }
-import ./outcome { Explanation, Outcome, Trade }
 
 // How much a person wants an item, or to have none. Lower is better. After their ranking comes what
 // they brought, then having nothing, and then any item that they didn't list.

@@ -1,0 +1,69 @@
+#!/bin/sh
+# Adds the package to a new program, whose own claims rest on the spec's four promises.
+set -eu
+
+package=$PWD
+program=$(mktemp -d)
+trap 'rm -rf "$program"' EXIT
+cd "$program"
+
+stet new . tool empty
+stet add "$package" local/circles
+
+cat > src/main.stet <<'END'
+import local/circles { Market, Person, reassign }
+import local/circles/promises
+import local/circles/rules { rank }
+
+fn office_of(market: Market, person: Person) -> Text? {
+  proved require market.people.has(person)
+  claim if succeeds { rank(person, result) <= rank(person, person.holds) }
+  claim if succeeds and person.holds is not none { result is not none }
+
+  proof promises.nobody_is_worse_off(market, person)
+  reassign(market).holdings.get(person.name)
+}
+
+fn seating(market: Market) -> Map<Text, Text> {
+  claim if succeeds {
+    every name, item in result {
+      every other, held in result { other == name or held != item }
+    }
+  }
+
+  proof promises.no_item_has_two_holders(market)
+  reassign(market).holdings
+}
+
+pub proof fn every_gain_has_a_loser(market: Market, plan: Map<Text, Text>, person: Person) {
+  require promises.is_allocation(market, plan) and market.people.has(person)
+  claim if reassign(market) returns outcome
+      and rank(person, plan.get(person.name)) < rank(person, outcome.holdings.get(person.name)) {
+    promises.helps_someone(market, plan, outcome.holdings)
+  }
+
+  promises.no_further_trade_helps(market, plan)
+}
+
+pub proof fn no_lie_wins_an_office(market: Market, lied: Market, liar: Size, wanted: Text) {
+  require promises.differs_in_one_ranking(market, lied, liar)
+
+  spec person = market.people[liar]
+  claim if reassign(market) returns honest and reassign(lied) returns dishonest {
+    if rank(person, wanted) < rank(person, honest.holdings.get(person.name)) {
+      dishonest.holdings.get(person.name) != wanted
+    }
+  }
+
+  promises.misreporting_never_pays(market, lied, liar)
+}
+
+fn main() {
+  ann = Person { name: "Ann", holds: "attic", ranking: ["garden"] }
+  market = Market { items: ["attic", "garden"], people: [ann], priority: ["Ann"] }
+  Console.print("{office_of(market, ann) else "nothing"} of {seating(market).size}")
+}
+END
+
+stet prove --thorough
+test "$(stet run)" = "garden of 1"
