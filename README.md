@@ -90,4 +90,6 @@ fn office_of(market: Market, person: Person) -> Text? {
 ## What's only tested
 - Which circle is listed first when there are several, which `Problem` is reported when one part of the market has several, and the wording of the sentences.
 - That the outcome is the same as when all of a round's circles trade at once. It's compared with a plain version on every market of three people and three items, and on random larger ones.
-- That time and memory grow in step with the number of people, items and ranking entries. On one core, 300,000 people with short rankings take about a second, and 1,000 who each rank 1,000 items take a tenth of that.
+- That work and memory grow in step with the number of people, items and ranking entries. test/growth.py counts both on seven shapes of market, and fails if an entry costs 30% more in a market that's 64 times as large, or needs over 2 KB. Its names are short. Each missed choice holds a copy of the trade that took it, so one very long name costs memory once for each person who missed out to it.
+
+No test limits the time on a clock. Measured by hand on one core, making and reassigning a market of 300,000 people with short rankings takes about a second and under 500 MB, and 1,000 who each rank 1,000 items take about 0.15 s.
