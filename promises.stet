@@ -30,6 +30,20 @@ pub proof fn nobody_is_worse_off(market: Market, person: Person) {
   }
 }
 
+// The same promise without `rank`, so that a slip in that can't hide a loss. A holder ends up with
+// an item, and any new item is one that the person listed, ahead of the one that they brought.
+pub proof fn every_move_was_asked_for(market: Market, person: Person) {
+  require market.people.has(person)
+  claim if reassign(market) returns outcome {
+    got = outcome.holdings.get(person.name)
+    got == person.holds or any place, item in person.ranking {
+      got == item and every better in 0..place { person.holds != person.ranking[better] }
+    }
+  }
+
+  nobody_is_worse_off(market, person)
+}
+
 pub proof fn no_item_has_two_holders(market: Market) {
   claim if reassign(market) returns outcome { is_allocation(market, outcome.holdings) }
 
