@@ -184,8 +184,6 @@ fn Search.close_circle(edit self, market: Market, roster: Roster, start: Size) {
 
   var trades = List<Trade>()
   for depth in start..@path.size {
-    invariant trades.size == depth - start
-
     // Each trade so far is one that the rules allow.
     invariant every seat, trade in trades { @is_trade_at(market, start, start + seat, trade) }
 

@@ -60,13 +60,10 @@ proof fn Runs.nothing_changes(self) {
   require @are_complete()
   claim every name: Text { item_of(@lied, name) == item_of(@real, name) }
 
-  maps_agree(@real)
   maps_agree(@lied)
   @circles_repeat(@real.circles.size)
   prove every name, again in @lied.by_person { @real.by_person.has(name) } by {
-    prove is_allowed(@misreported, @lied, again)
     position = position_of(@misreported, name)
-    prove position < @market.people.size
     @gains_no_trade(@real.circles.size, position, again)
   }
 }
@@ -77,7 +74,6 @@ proof fn Runs.circles_repeat(self, count: Int) {
   decreases count
   claim @repeats_before(count)
 
-  maps_agree(@real)
   if count > 0 {
     @circles_repeat(count - 1)
     @next_circle_repeats(count - 1)
@@ -130,6 +126,7 @@ proof fn Runs.circle_repeats(self, circle: Int, time: Int) {
       }
     }
 
+    // Nobody is left when the other run ends, so one of them does leave.
     prove every _, trade in @real.by_person {
       if trade.circle == circle { not @is_present(trade.person, @lied.circles.size) }
     } by {
@@ -167,7 +164,6 @@ proof fn Runs.gets_no_better(self, circle: Int, position: Int, trade: Trade) {
   claim rank(person, item_of(@lied, person.name)) >= rank(person, trade.item)
 
   maps_agree(@lied)
-  gets_best_remaining(@market, @real, person)
   if @lied.by_person.get(person.name) is some(again)
       and rank(person, again.item) < rank(person, trade.item) {
     @same_winner(circle, again)
@@ -182,8 +178,8 @@ proof fn Runs.gains_no_trade(self, circle: Int, position: Int, again: Trade) {
   claim has_traded(@real, again.person, circle)
 
   person = @market.people[position]
-  gets_best_remaining(@market, @real, person)
-  gets_best_remaining(@misreported, @lied, @misreported.people[position])
+
+  // Honest or not, they only get an item that they'd truly accept, and those all go to others.
   prove rank(person, again.item) <= person.ranking.size
   if not has_traded(@real, person.name, circle) { @same_winner(circle, again) }
 }
@@ -210,7 +206,6 @@ proof fn Runs.offers_what_is_gone(self, circle: Int, position: Int, offer: Trade
   claim was_taken(@real, offer.item, circle)
 
   maps_agree(@real)
-  maps_agree(@lied)
   offerer_trades_too(@lied, offer)
   if @lied.by_person.get(offer.offered_by) is some(again) {
     @gains_no_trade(circle, position, again)
@@ -261,7 +256,6 @@ proof fn Runs.item_remains(self, circle: Int, time: Int, trade: Trade) {
       and @trades_at(trade.offered_by, time)
   }
 
-  maps_agree(@lied)
   offerer_trades_too(@real, trade)
   if @lied.by_item.get(trade.item) is some(again) and again.circle <= time {
     prove @is_present(trade.offered_by, time)

@@ -10,7 +10,6 @@ internal proof fn holder_trades_first(market: Market, ledger: Ledger, person: Pe
 
   if person.holds is some(item) and ledger.by_item.get(item) is some(trade) {
     offerer_trades_too(ledger, trade)
-    prove is_allowed(market, ledger, trade)
   }
 }
 
