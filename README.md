@@ -71,6 +71,8 @@ These hold for every market, of any size. promises.stet states the first six, an
 - `reassign` always ends, never panics, and fails exactly when the market contradicts itself.
 - A refusal is true: the people and the item that it names are at fault in the way that it says. It's also from the first part of the market that has a problem, of the items, the people, their holdings, their rankings and the priority order.
 
+The proofs stop at the value that `reassign` returns or fails with. They take the standard library's claims as given, and don't cover running out of memory. None of these rules rests on a check of the answer at run time.
+
 The promises come with the package. `stet prove deps` proves them again in your project, and your own claims can rest on them:
 
 ```stet
@@ -88,7 +90,9 @@ fn office_of(market: Market, person: Person) -> Text? {
 ```
 
 ## What's only tested
-- Which circle is listed first when there are several, which `Problem` is reported when one part of the market has several, and the wording of the sentences.
+- Which circle is listed first when there are several, and which trade begins a circle.
+- Which `Problem` is reported when one part of the market has several. It's compared with a plain list of all the problems, on random faulty markets.
+- That `explanations` has no entries but the people's own, and the wording of the sentences, including a `Problem`'s.
 - That the outcome is the same as when all of a round's circles trade at once. It's compared with a plain version on every market of three people and three items, and on random larger ones.
 - That work and memory grow in step with the number of people, items and ranking entries. test/growth.py counts both on seven shapes of market, and fails if an entry costs 30% more in a market that's 64 times as large, or needs over 2 KB. Its names are short. Each missed choice holds a copy of the trade that took it, so one very long name costs memory once for each person who missed out to it.
 
