@@ -25,47 +25,45 @@ fn market_of(count: Size, person: fn(Int) -> (Text?, List<Text>)) -> Market {
   Market { items: List.filled_by(count, item), priority: people.map(each => each.name), people }
 }
 
-// Makes a market whose rankings have `size` entries in all, and returns whether it ends rightly.
-fn ends_rightly(shape: Shape, size: Size) -> Bool {
-  match shape {
-    :one_circle => {
-      outcome = reassign(market_of(size, n => (item(n), [item((n + 1) % size)])))
-      outcome.circles.size == 1 and outcome.circles[0].trades.size == size
-    }
+// Makes a market whose rankings have `size` entries in all.
+fn Shape.market(self, size: Size) -> Market {
+  match self {
+    :one_circle => market_of(size, n => (item(n), [item((n + 1) % size)]))
     // Each waits for the next, so the circles close one at a time, from the far end of a long path.
-    :long_chain => {
-      outcome = reassign(market_of(size, n => (item(n), [item(min(n + 1, size - 1))])))
-      outcome.circles.size == size and outcome.holdings["person 0"] == item(0)
-    }
-    :one_wanted_item => {
-      outcome = reassign(market_of(size, _ => (none, [item(0)])))
-      outcome.holdings.size == 1 and outcome.vacant.size == size - 1
-    }
+    :long_chain => market_of(size, n => (item(n), [item(min(n + 1, size - 1))]))
+    :one_wanted_item => market_of(size, _ => (none, [item(0)]))
     // Each circle needs a new first in priority.
-    :all_vacant => {
-      outcome = reassign(market_of(size, n => (none, [item(n)])))
-      outcome.circles.size == size and outcome.vacant.is_empty()
-    }
+    :all_vacant => market_of(size, n => (none, [item(n)]))
     // The search comes back to one newcomer after each circle, as everyone else keeps their item.
-    :one_long_ranking => {
-      outcome = reassign(market_of(size, n => {
-        if n == 0 { (none, List.filled_by(size, item).reversed()) } else { (item(n), []) }
-      }))
-
-      outcome.holdings["person 0"] == item(0)
-        and outcome.explanations["person 0"].missed.size == size - 1
-    }
-    :full_rankings => {
-      rivals = size.isqrt()
-      outcome = reassign(market_of(rivals, n => (item(n), List.filled_by(rivals, item))))
-      outcome.explanations.values().sum(each => each.missed.size) == rivals * (rivals - 1) / 2
-    }
+    :one_long_ranking => market_of(size, n => {
+      if n == 0 { (none, List.filled_by(size, item).reversed()) } else { (item(n), []) }
+    })
+    :full_rankings => market_of(size.isqrt(), n => (item(n), List.filled_by(size.isqrt(), item)))
     :refused_at_the_end => {
       var market = market_of(size, n => (item(n), [item(n)]))
-      last = market.priority.pop() else panic("the market has people")
-      _ = reassign(market) catch problem { return problem == :missing_from_priority(last) }
-      false
+      _ = market.priority.pop()
+      market
     }
+  }
+}
+
+fn ends_rightly(shape: Shape, size: Size) -> Bool {
+  outcome = reassign(shape.market(size)) catch problem {
+    return shape is :refused_at_the_end and problem == :missing_from_priority("person {size - 1}")
+  }
+
+  match shape {
+    :one_circle => outcome.circles.size == 1 and outcome.circles[0].trades.size == size
+    :long_chain => outcome.circles.size == size and outcome.holdings["person 0"] == item(0)
+    :one_wanted_item => outcome.holdings.size == 1 and outcome.vacant.size == size - 1
+    :all_vacant => outcome.circles.size == size and outcome.vacant.is_empty()
+    :one_long_ranking => outcome.holdings["person 0"] == item(0)
+      and outcome.explanations["person 0"].missed.size == size - 1
+    :full_rankings => {
+      rivals = size.isqrt()
+      outcome.explanations.values().sum(each => each.missed.size) == rivals * (rivals - 1) / 2
+    }
+    :refused_at_the_end => false
   }
 }
 
