@@ -43,5 +43,10 @@ for shape in evaluate("Shape.all")["results"][0].strip("[]").split(", "):
         if not 0 < large[measure] <= min(small[measure] * MAX_GROWTH, ceiling):
             too_costly.append(f"{shape} ({measure})")
 
+# 999 people lose an item to someone whose name takes 10 KB.
+peak = evaluate('reassign_with_long_name(:one_wanted_item, 1000, "person 0", 10000)')["peak_bytes"]
+if peak > 1000 * MAX_PER_ENTRY["peak_bytes"]:
+    too_costly.append(f"a long name ({peak} bytes)")
+
 if too_costly:
     sys.exit("Too costly: " + ", ".join(too_costly))

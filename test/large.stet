@@ -67,6 +67,38 @@ fn ends_rightly(shape: Shape, size: Size) -> Bool {
   }
 }
 
+// Makes one name longer wherever a market has it, and returns how many bytes that added.
+fn lengthen(edit market: Market, name: Str, padding: Str) -> Int {
+  var added = 0
+  for edit each in market.items { added += pad_if_same(edit each, name, padding) }
+  for edit each in market.priority { added += pad_if_same(edit each, name, padding) }
+  for edit person in market.people {
+    added += pad_if_same(edit person.name, name, padding)
+    if edit person.holds is some(held) { added += pad_if_same(edit held, name, padding) }
+    for edit each in person.ranking { added += pad_if_same(edit each, name, padding) }
+  }
+
+  added
+}
+
+fn pad_if_same(edit text: Text, name: Str, padding: Str) -> Size {
+  if text != name { return 0 }
+  text.add(padding)
+  padding.size
+}
+
+// Reassigns a market in which one name has `extra` more bytes, and returns how many more the whole
+// market has.
+fn reassign_with_long_name(shape: Shape, size: Size, name: Str, extra: Size) -> Int {
+  var market = shape.market(size)
+  added = lengthen(edit market, name, "x".repeat(extra))
+  _ = reassign(market) catch problem {
+    if shape is not :refused_at_the_end { fail problem }
+  }
+
+  added
+}
+
 fn main() {
   for shape in Shape.all {
     start = Clock.monotonic()
