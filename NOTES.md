@@ -15,6 +15,7 @@
 6. Every choice that someone missed is explained by the earlier trade that took it.
 7. A market that contradicts itself is refused, and every other market is accepted.
 8. A refusal is true: whoever and whatever it names is at fault in the way that it says.
+9. Work and memory grow in step with the market's size in bytes, however long any one name is.
 
 ## Other rules
 - Names are compared byte for byte, so "Attic" and "attic" are two items. A person and an item may share a name.

@@ -54,7 +54,7 @@ The `Outcome` has:
 | `explanations` | For everyone, by name: the trade that they `got`, and for each item that they ranked higher, the trade that they `missed` it to. |
 | `vacant` | The items that nobody ends up with. |
 
-Trades, circles and explanations print as sentences. A trade's `circle` is a position in `circles`, from 0, while the sentences count from 1.
+Trades, circles and explanations print as sentences. A trade's `circle` is a position in `circles`, from 0, while the sentences count from 1. Everyone who missed an item shares one copy of its trade, so `missed` is a list of `Frozen<Trade>`. Read or print one as you would a `Trade`, and write `.value` where you need the `Trade` itself.
 
 `reassign` fails with a `Problem`, which names who and what is at fault, if the market contradicts itself. That is, a name is repeated in a list, an item has two holders, a holding or a ranking has an unknown item, or `priority` isn't just the market's people.
 
@@ -94,6 +94,6 @@ fn office_of(market: Market, person: Person) -> Text? {
 - Which `Problem` is reported when one part of the market has several. It's compared with a plain list of all the problems, on random faulty markets.
 - That `explanations` has no entries but the people's own, and the wording of the sentences, including a `Problem`'s.
 - That the outcome is the same as when all of a round's circles trade at once. It's compared with a plain version on every market of three people and three items, and on random larger ones.
-- That work and memory grow in step with the number of people, items and ranking entries. test/growth.py counts both on seven shapes of market, and fails if an entry costs 30% more in a market that's 64 times as large, or needs over 2 KB. Its names are short. Each missed choice holds a copy of the trade that took it, so one very long name costs memory once for each person who missed out to it.
+- That work and memory grow in step with the number of people, items and ranking entries. test/growth.py counts both on seven shapes of market, and fails if an entry costs 30% more in a market that's 64 times as large, or needs over 2 KB. It also makes one name at a time very long, and fails if each byte that this adds to the market needs over 12 bytes of memory, or as many units of work.
 
-No test limits the time on a clock. Measured by hand on one core, making and reassigning a market of 300,000 people with short rankings takes about a second and under 500 MB, and 1,000 who each rank 1,000 items take about 0.15 s.
+No test limits the time on a clock. Measured by hand on one core, making and reassigning a market of 300,000 people with short rankings takes about a second and under 500 MB, and 1,000 who each rank 1,000 items take about 0.1 s.

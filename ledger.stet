@@ -2,11 +2,12 @@
 
 import ./outcome { Circle, Trade, is_circle }
 
-// Each trade is also kept under its person and its item. Both have then left the market.
+// Each trade is also kept under its person and its item. Both have then left the market. The two
+// maps share one copy of it with everyone who misses that item.
 internal data Ledger {
   circles: List<Circle> = [],
-  by_person: Map<Text, Trade> = Map(),
-  by_item: Map<Text, Trade> = Map(),
+  by_person: Map<Text, Frozen<Trade>> = Map(),
+  by_item: Map<Text, Frozen<Trade>> = Map(),
 }
 
 // Whether each circle is closed, and the two maps hold just the circles' trades.
@@ -36,7 +37,11 @@ internal spec fn Ledger.extends(self, before: Ledger, trades: [Trade]) -> Bool {
     and adds(before.by_item, @by_item, trades)
 }
 
-spec fn adds(before: Map<Text, Trade>, after: Map<Text, Trade>, trades: [Trade]) -> Bool {
+spec fn adds(
+  before: Map<Text, Frozen<Trade>>,
+  after: Map<Text, Frozen<Trade>>,
+  trades: [Trade],
+) -> Bool {
   (every key, trade in before { after.get(key) == trade })
     and every key, trade in after { before.has(key) or trades.has(trade) }
 }
@@ -56,8 +61,9 @@ internal fn Ledger.record(edit self, take trades: List<Trade>) {
     invariant every name, each in @by_person { each.person == name }
     invariant every item, each in @by_item { each.item == item }
 
-    @by_person[trade.person] = trade
-    @by_item[trade.item] = trade
+    kept = Frozen.of(trade)
+    @by_person[trade.person] = kept
+    @by_item[trade.item] = kept
   }
 
   @circles.push(Circle { trades })

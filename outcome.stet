@@ -53,8 +53,9 @@ pub data Explanation {
   person: Text,
   // The trade that gave them their item, or none if they got nothing.
   got: Trade?,
-  // For each item that they ranked higher, best first, the earlier trade that took it.
-  missed: List<Trade>,
+  // For each item that they ranked higher, best first, the earlier trade that took it. It's shared
+  // by all who missed that item, so its names aren't copied for each of them.
+  missed: List<Frozen<Trade>>,
 }
 
 // The text is for the person to read, so it counts choices and circles from 1.

@@ -22,7 +22,7 @@ type Search {
   // Where each person joined the path, or none if they haven't yet.
   joined_at: List<Size?>,
   // The trades that each person has lost a choice to, best first. They point at their next choice.
-  missed: List<List<Trade>>,
+  missed: List<List<Frozen<Trade>>>,
 }
 
 // Trades until everyone has left. Someone who joined an earlier path has left already.
@@ -93,7 +93,7 @@ fn Search.into_outcome(take self, market: Market) -> Outcome {
     }
 
     name = market.people[position].name
-    got = ledger.by_person.get(name)
+    got = ledger.by_person.get(name)?.value
     if got is some(trade) { holdings[name] = trade.item }
     explanations[name] = Explanation { person: name, got, missed: lost_to }
   }

@@ -39,7 +39,7 @@ spec fn Search.is_linked(self, market: Market) -> Bool {
 }
 
 // These are the trades that took a person's best choices. Once they've traded, that's all of them.
-spec fn has_missed(ledger: Ledger, person: Person, missed: [Trade]) -> Bool {
+spec fn has_missed(ledger: Ledger, person: Person, missed: [Frozen<Trade>]) -> Bool {
   missed.size <= person.ranking.size
     and (every place, trade in missed { ledger.by_item.get(person.ranking[place]) == trade })
     and if ledger.by_person.get(person.name) is some(own) { rank(person, own.item) == missed.size }

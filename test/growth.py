@@ -16,7 +16,7 @@ SMALL, LARGE = 1024, 65536
 # a cost that grew with the square of the size would be 64 times as much.
 MAX_GROWTH = 1.3
 
-# This catches a cost that's in step but wasteful. The costliest shapes take about 1,900 and 1,300.
+# This catches a cost that's in step but wasteful. The costliest shapes take about 1,900 and 1,100.
 MAX_PER_ENTRY = {"work": 3000, "peak_bytes": 2000}
 
 # One name at a time is made this many bytes longer. Every shape has these names at the small size.

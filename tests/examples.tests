@@ -17,6 +17,10 @@ fn circles_in(outcome: Outcome) -> List<Text> {
   outcome.circles.map(circle => circle.trades.map(t => "{t.person}:{t.item}").join(" "))
 }
 
+fn explanation(person: Str, got: Trade?, missed: [Trade]) -> Explanation {
+  Explanation { person, got, missed: missed.map(trade => Frozen.of(trade)) }
+}
+
 expect outcome_of("", [], "").circles.is_empty()
 expect outcome_of("a b", [], "").vacant == ["a", "b"]
 expect outcome_of("", [newcomer("Ann", "")], "Ann").holdings.is_empty()
@@ -87,15 +91,15 @@ test "a missed choice is explained by the trade that took it" {
   expect circles_in(outcome) == ["Cy:a", "Bo:b", "Ann:c"]
 
   [cy, bo, ann] = outcome.circles.map(circle => circle.trades[0]) else panic("there are three")
-  expect outcome.explanations["Ann"] == Explanation { person: "Ann", got: ann, missed: [cy, bo] }
-  expect outcome.explanations["Bo"] == Explanation { person: "Bo", got: bo, missed: [cy] }
-  expect outcome.explanations["Cy"] == Explanation { person: "Cy", got: cy, missed: [] }
+  expect outcome.explanations["Ann"] == explanation("Ann", got: ann, missed: [cy, bo])
+  expect outcome.explanations["Bo"] == explanation("Bo", got: bo, missed: [cy])
+  expect outcome.explanations["Cy"] == explanation("Cy", got: cy, missed: [])
 }
 
 test "someone who gets nothing is told where each of their choices went" {
   outcome = outcome_of("a b", [newcomer("Ann", "a"), newcomer("Bo", "a")], "Ann Bo")
   expect outcome.explanations["Bo"]
-    == Explanation { person: "Bo", got: none, missed: outcome.circles[0].trades }
+    == explanation("Bo", got: none, missed: outcome.circles[0].trades)
 }
 
 test "a circle reads as its trades, in order" {
