@@ -88,8 +88,8 @@ fn pad_if_same(edit text: Text, name: Str, padding: Str) -> Size {
 }
 
 // Reassigns a market in which one name has `extra` more bytes, and returns how many more the whole
-// market has.
-fn reassign_with_long_name(shape: Shape, size: Size, name: Str, extra: Size) -> Int {
+// market has. Only growth.py calls it.
+pub fn reassign_with_long_name(shape: Shape, size: Size, name: Str, extra: Size) -> Int {
   var market = shape.market(size)
   added = lengthen(edit market, name, "x".repeat(extra))
   _ = reassign(market) catch problem {
