@@ -67,7 +67,7 @@ These hold for every market, of any size. promises.stet states the first six, an
 - A person who misreports their ranking, while everything else stays the same, never gets an item that they truly prefer.
 - When any number of people misreport their rankings together, either one of them gets something that they truly like less, or everyone in the market gets the same as before. So none of them gains unless another of them loses. This doesn't cover swapping items or paying each other afterward, by which a group can gain, or lying about who holds what.
 - Each item that someone ranked above their result is explained by a real trade that gave it to someone else, in an earlier circle than any of their own.
-- Each circle is one that the rules above allow at that point, and the holdings and vacant items are just what the circles leave.
+- Each circle is one that the rules above allow at that point, and the holdings and vacant items are just what the circles leave. Everyone in the market has an explanation, and nobody else does.
 - `reassign` always ends, never panics, and fails exactly when the market contradicts itself.
 - A refusal is true: the people and the item that it names are at fault in the way that it says. It's also from the first part of the market that has a problem, of the items, the people, their holdings, their rankings and the priority order.
 
@@ -92,7 +92,7 @@ fn office_of(market: Market, person: Person) -> Text? {
 ## What's only tested
 - Which circle is listed first when there are several, and which trade begins a circle.
 - Which `Problem` is reported when one part of the market has several. It's compared with a plain list of all the problems, on random faulty markets.
-- That `explanations` has no entries but the people's own, and the wording of the sentences, including a `Problem`'s.
+- The wording of the sentences, including a `Problem`'s.
 - That the outcome is the same as when all of a round's circles trade at once. It's compared with a plain version on every market of three people and three items, and on random larger ones.
 - That work and memory grow in step with the number of people, items and ranking entries. test/growth.py counts both on seven shapes of market, and fails if an entry costs 30% more in a market that's 64 times as large, or needs over 2 KB. It also makes one name at a time very long, and fails if each byte that this adds to the market needs over 12 bytes of memory, or as many units of work.
 

@@ -31,6 +31,7 @@ internal spec fn reports(market: Market, ledger: Ledger, outcome: Outcome) -> Bo
   outcome.circles == ledger.circles
     and (every name: Text { outcome.holdings.get(name) == item_of(ledger, name) })
     and outcome.vacant == market.items.filter(item => not ledger.by_item.has(item))
+    and (every name, _ in outcome.explanations { market.has_person(name) })
     and every person in market.people {
       outcome.explanations.get(person.name) is some(explanation)
         and explains(ledger, person, explanation)

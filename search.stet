@@ -86,6 +86,7 @@ fn Search.into_outcome(take self, market: Market) -> Outcome {
   var holdings = Map<Text, Text>(), explanations = Map<Text, Explanation>()
   for position, lost_to in take missed {
     invariant every name, item in holdings { item_of(ledger, name) == item }
+    invariant every name, _ in explanations { market.has_person(name) }
     invariant every person in market.people[..position] {
       holdings.get(person.name) == item_of(ledger, person.name)
         and explanations.get(person.name) is some(explanation)
