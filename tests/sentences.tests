@@ -1,0 +1,51 @@
+// The proofs stop at the outcome's value, but people read its sentences. These check that the
+// sentences tell all of it, however long a circle or a list of missed choices is.
+import circles { Market, Outcome, Person, Trade, reassign }
+import ./markets { random_market }
+
+// Returns the trade that took an item, and the number that a reader knows its circle by.
+fn where_it_went(outcome: Outcome, item: Str) -> (Trade, Int) {
+  for position, circle in outcome.circles {
+    if circle.trades.first_where(trade => trade.item == item) is some(trade) {
+      return (trade, position + 1)
+    }
+  }
+
+  panic("nobody got the item")
+}
+
+test "an explanation says what was got, and where each better choice went" (seed: u64) {
+  market = random_market(seed, 60)
+  outcome = reassign(market)
+  for person in market.people {
+    got = outcome.holdings.get(person.name)
+    var lines: List<Text> = ["{person.name} gets nothing."]
+    if got is some(item) {
+      (trade, circle) = where_it_went(outcome, item)
+      lines[0] = "{trade} in circle {circle}."
+    }
+
+    for place, item in person.ranking {
+      if got == item { break }
+      (trade, circle) = where_it_went(outcome, item)
+      lines.push("  Choice {place + 1} went in circle {circle}: {trade}.")
+    }
+
+    expect "{outcome.explanations[person.name]}" == lines.join("\n")
+  }
+}
+
+test "a circle of any length names all of its trades" {
+  count = each(2, 3, 10, 1000)
+  items = List.filled_by(count, n => "item{n}")
+  priority = List.filled_by(count, n => "person{n}")
+  people = List.filled_by(count, n => {
+    Person { name: priority[n], holds: items[n], ranking: [items[(n + 1) % count]] }
+  })
+
+  trades = List.filled_by(count, n => {
+    "person{n} gets item{(n + 1) % count} from person{(n + 1) % count}"
+  })
+
+  expect "{reassign(Market { items, people, priority }).circles[0]}" == trades.join("; ")
+}
