@@ -1,5 +1,5 @@
 #!/bin/sh
-# Adds the package to a new program, whose own claims rest on the spec's four promises.
+# Adds the package to a new program, whose own claims rest on the spec's promises.
 set -eu
 
 package=$PWD
@@ -56,6 +56,49 @@ pub proof fn no_lie_wins_an_office(market: Market, lied: Market, liar: Size, wan
   }
 
   promises.misreporting_never_pays(market, lied, liar)
+}
+
+// The next two really change the rankings, so they fail if a promise's premise leaves a lie out.
+pub fn office_by_lying(market: Market, liar: Size, lie: List<Text>) -> Text? {
+  require liar < market.people.size
+
+  spec person = market.people[liar]
+  claim if succeeds and reassign(market) returns honest {
+    rank(person, result) >= rank(person, honest.holdings.get(person.name))
+  }
+
+  var lied = copy market
+  lied.people[liar].ranking = lie
+  proof promises.misreporting_never_pays(market, lied, liar)
+  reassign(lied).holdings.get(market.people[liar].name)
+}
+
+pub fn seating_by_lying(market: Market, lies: [List<Text>]) -> Map<Text, Text> {
+  require lies.size == market.people.size
+  claim if succeeds and reassign(market) returns honest {
+    (every name: Text { result.get(name) == honest.holdings.get(name) })
+      or any at, person in market.people {
+        lies[at] != person.ranking
+          and rank(person, result.get(person.name)) > rank(person, honest.holdings.get(person.name))
+      }
+  }
+
+  people = List.filled_by(lies.size, at => Person { ..market.people[at], ranking: lies[at] })
+  lied = Market { ..market, people }
+  proof promises.misreporting_together_never_pays(market, lied)
+  reassign(lied).holdings
+}
+
+pub proof fn every_loser_learns_who_won(market: Market, person: Person, place: Size) {
+  require market.people.has(person) and place < person.ranking.size
+  claim if reassign(market) returns outcome
+      and place < rank(person, outcome.holdings.get(person.name)) {
+    outcome.explanations.get(person.name) is some(explanation)
+      and explanation.missed.get(place) is some(trade)
+      and outcome.holdings.get(trade.person) == person.ranking[place]
+  }
+
+  promises.every_miss_is_explained(market, person)
 }
 
 fn main() {
