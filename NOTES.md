@@ -3,8 +3,10 @@
 ## Open questions about the spec
 - **What does a ranking that leaves items out mean?** The spec doesn't say that rankings are complete. We take an item that's left out as one that the person won't accept. The exception is the item that they brought, which comes just after all that they listed.
 - **In what order do circles come when several exist at once?** We start at the first person in priority who's still pointing, follow the pointers, and trade the circle that they lead to. Any other order would give the same holdings.
-- **May the priority order leave people out?** We refuse that, even for holders, since any place that we chose for them could decide who gets a vacant item.
+- **May the priority order leave people out?** We refuse that, even for holders, since any place that we chose for them could decide who gets a vacant item. So a market with no vacant items needs the whole order too, though there it can't change who gets what. The alternative is to put anyone who's left out last, in the order of `people`.
 - **Does "misreporting never earns a better item" cover a group?** We take it to mean that none of the group gains unless another of them loses. The spec's way of trading can't promise more: someone first in priority can take an item that they don't want, leave theirs to a friend, and swap in private afterward.
+- **Should an outcome be saved or sent as JSON?** The spec doesn't say. `json.encode` doesn't compile for an `Outcome` or a `Trade`, and only this package could change that, so callers copy what they need into records of their own. The alternative is to give them a JSON form, which we'd then have to keep.
+- **May a name be empty, or hold a line break?** We accept any name, and print it as it is. So someone who chooses their own name can add a false line to another person's explanation. The alternative is to refuse or escape such names.
 
 ## Rules that must always hold
 1. Nobody gets an item that they rank below the one they brought, and nobody who brought one leaves with nothing.

@@ -58,6 +58,8 @@ Trades, circles and explanations print as sentences. A trade's `circle` is a pos
 
 `reassign` fails with a `Problem`, which names who and what is at fault, if the market contradicts itself. That is, a name is repeated in a list, an item has two holders, a holding or a ranking has an unknown item, or `priority` isn't just the market's people.
 
+Take names and holdings from your own records, and only rankings from the people. Someone who falsely says that they hold a vacant item can keep it, and the sentences print each name as it is, line breaks included.
+
 ## What's proved
 These hold for every market, of any size. promises.stet states the first six, and circles.stet the last three, in terms that rules.stet and market.stet define.
 
