@@ -60,7 +60,6 @@ proof fn Runs.nothing_changes(self) {
   require @are_complete()
   claim every name: Text { item_of(@lied, name) == item_of(@real, name) }
 
-  maps_agree(@lied)
   @circles_repeat(@real.circles.size)
   prove every name, again in @lied.by_person { @real.by_person.has(name) } by {
     position = position_of(@misreported, name)
