@@ -147,9 +147,9 @@ Problem is Shown {
 }
 
 // A checked market's holders and priority order, with each person as a position in its `people`.
-internal data Roster { holders: Map<Text, Size>, priority: List<Size> }
+internal data Lineup { holders: Map<Text, Size>, priority: List<Size> }
 
-internal spec fn Roster.describes(self, market: Market) -> Bool {
+internal spec fn Lineup.describes(self, market: Market) -> Bool {
   lists_holders(@holders, market.people) and lists_priority(@priority, market)
 }
 
@@ -176,7 +176,7 @@ spec fn lists_positions(positions: Map<Text, Size>, people: [Person]) -> Bool {
 }
 
 // Checks a market, and fails with the first problem that it finds.
-internal fn check(market: Market) -> Roster fails Problem {
+internal fn check(market: Market) -> Lineup fails Problem {
   claim fails == not market.is_consistent()
   claim if fails problem {
     market.has_problem(problem) and market.has_nothing_before(problem)
@@ -188,7 +188,7 @@ internal fn check(market: Market) -> Roster fails Problem {
   positions = positions_by_name(market)
   holders = holders_by_item(market, items)
   for person in market.people { check_ranking(market, person, items) }
-  Roster { holders, priority: priority_positions(market, positions) }
+  Lineup { holders, priority: priority_positions(market, positions) }
 }
 
 fn item_set(market: Market) -> Set<Text> fails Problem {

@@ -11,9 +11,9 @@ fn sample() -> Market {
 }
 
 test "a sound market gives its holders and its priority order" {
-  roster = check(sample())
-  expect roster.holders == Map.of_pairs([("attic", 0), ("bay", 1)])
-  expect roster.priority == [2, 0, 1]
+  lineup = check(sample())
+  expect lineup.holders == Map.of_pairs([("attic", 0), ("bay", 1)])
+  expect lineup.priority == [2, 0, 1]
 }
 
 expect check(Market { items: [], people: [], priority: [] }) succeeds

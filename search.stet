@@ -8,7 +8,7 @@
 part proofs/search
 
 import ./ledger { Ledger, maps_agree }
-import ./market { Market, Person, Roster }
+import ./market { Market, Person, Lineup }
 import ./outcome { Explanation, Outcome, Right, Trade, is_circle }
 import ./rules {
   explains, follows_rules, has_left, holder_trades_first, is_allowed, is_finished, is_first,
@@ -26,18 +26,18 @@ type Search {
 }
 
 // Trades until everyone has left. Someone who joined an earlier path has left already.
-internal fn trade_all(market: Market, roster: Roster) -> Outcome {
-  proved require market.is_consistent() and roster.describes(market)
+internal fn trade_all(market: Market, lineup: Lineup) -> Outcome {
+  proved require market.is_consistent() and lineup.describes(market)
   claim terminates
   claim is_outcome(market, result)
 
   count = market.people.size
   var search = Search { joined_at: List.filled(count, none), missed: List.filled(count, []) }
-  for turn, first in roster.priority {
+  for turn, first in lineup.priority {
     invariant search.is_sound(market) and search.path.is_empty()
-    invariant every earlier in roster.priority[..turn] { search.joined_at[earlier] is not none }
+    invariant every earlier in lineup.priority[..turn] { search.joined_at[earlier] is not none }
 
-    if search.joined_at[first] is none { search.follow_from(market, roster, first) }
+    if search.joined_at[first] is none { search.follow_from(market, lineup, first) }
   }
 
   spec ledger = search.ledger
@@ -48,8 +48,8 @@ internal fn trade_all(market: Market, roster: Roster) -> Outcome {
 }
 
 // Trades circles until the first person in priority has left.
-fn Search.follow_from(edit self, market: Market, roster: Roster, first: Size) {
-  proved require @is_sound(market) and roster.describes(market) and @path.is_empty()
+fn Search.follow_from(edit self, market: Market, lineup: Lineup, first: Size) {
+  proved require @is_sound(market) and lineup.describes(market) and @path.is_empty()
   proved require first < market.people.size and @joined_at[first] is none
   proved require is_first(market, @ledger, market.people[first].name, @ledger.circles.size)
   claim terminates
@@ -62,7 +62,7 @@ fn Search.follow_from(edit self, market: Market, roster: Roster, first: Size) {
     invariant @is_sound(market)
     decreases (unjoined(@joined_at), @path.size)
 
-    @step(market, roster)
+    @step(market, lineup)
   }
 }
 
@@ -111,8 +111,8 @@ fn Search.join(edit self, person: Size) {
 }
 
 // Follows one pointer from the end of the path.
-fn Search.step(edit self, market: Market, roster: Roster) {
-  proved require @is_sound(market) and roster.describes(market) and not @path.is_empty()
+fn Search.step(edit self, market: Market, lineup: Lineup) {
+  proved require @is_sound(market) and lineup.describes(market) and not @path.is_empty()
   claim terminates
   claim @is_sound(market) and nobody_rejoins(old @joined_at, @joined_at)
   claim unjoined(@joined_at) < unjoined(old @joined_at)
@@ -126,8 +126,8 @@ fn Search.step(edit self, market: Market, roster: Roster) {
     return
   }
 
-  (next, _) = @target(market, roster, item)
-  if @joined_at[next] is some(start) { @close_circle(market, roster, start) } else { @join(next) }
+  (next, _) = @target(market, lineup, item)
+  if @joined_at[next] is some(start) { @close_circle(market, lineup, start) } else { @join(next) }
 }
 
 fn Search.has_traded(self, market: Market, person: Size) -> Bool {
@@ -166,10 +166,10 @@ fn Search.skip_gone(edit self, market: Market) {
 }
 
 // Returns who an item points at. The path starts at the first person in priority.
-fn Search.target(self, market: Market, roster: Roster, item: Str) -> (Size, Right) {
-  proved require roster.describes(market) and not @path.is_empty()
+fn Search.target(self, market: Market, lineup: Lineup, item: Str) -> (Size, Right) {
+  proved require lineup.describes(market) and not @path.is_empty()
 
-  if roster.holders.get(item) is some(holder) and not @has_traded(market, holder) {
+  if lineup.holders.get(item) is some(holder) and not @has_traded(market, holder) {
     (holder, :holder)
   } else {
     (@path[0], :first_in_priority)
@@ -177,10 +177,10 @@ fn Search.target(self, market: Market, roster: Roster, item: Str) -> (Size, Righ
 }
 
 // Gives everyone on the path from `start` on the item that they point at.
-fn Search.close_circle(edit self, market: Market, roster: Roster, start: Size) {
+fn Search.close_circle(edit self, market: Market, lineup: Lineup, start: Size) {
   proved require @is_sound(market)
-    and roster.describes(market)
-    and @leads_back(market, roster, start)
+    and lineup.describes(market)
+    and @leads_back(market, lineup, start)
   claim @is_sound(market) and @joined_at == old @joined_at and @path.size == start
 
   var trades = List<Trade>()
@@ -188,8 +188,8 @@ fn Search.close_circle(edit self, market: Market, roster: Roster, start: Size) {
     // Each trade so far is one that the rules allow.
     invariant every seat, trade in trades { @is_trade_at(market, start, start + seat, trade) }
 
-    proof @pointer_is_allowed(market, roster, start, depth)
-    trades.push(@trade_of(market, roster, @path[depth]))
+    proof @pointer_is_allowed(market, lineup, start, depth)
+    trades.push(@trade_of(market, lineup, @path[depth]))
   }
 
   spec made = trades
@@ -200,12 +200,12 @@ fn Search.close_circle(edit self, market: Market, roster: Roster, start: Size) {
 }
 
 // Returns the trade that a person makes if they get what they point at.
-fn Search.trade_of(self, market: Market, roster: Roster, person: Size) -> Trade {
-  proved require @is_sound(market) and roster.describes(market)
+fn Search.trade_of(self, market: Market, lineup: Lineup, person: Size) -> Trade {
+  proved require @is_sound(market) and lineup.describes(market)
   proved require @path.has(person) and @choice(market, person) is not none
 
   item = @choice(market, person) else panic("everyone in a circle points")
-  (next, right) = @target(market, roster, item)
+  (next, right) = @target(market, lineup, item)
   Trade {
     circle: @ledger.circles.size,
     person: market.people[person].name,
