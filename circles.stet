@@ -21,6 +21,7 @@ pub type Problem = markets.Problem
 pub type Outcome = outcomes.Outcome
 pub type Circle = outcomes.Circle
 pub type Explanation = outcomes.Explanation
+pub type Roster = outcomes.Roster
 pub type Trade = outcomes.Trade
 pub type Right = outcomes.Right
 

@@ -74,6 +74,22 @@ Explanation is Shown {
   }
 }
 
+// Who ends up with an item.
+pub data Roster {
+  item: Text,
+  // In the order of their circles.
+  people: List<Text>,
+  // How many of its places nobody took.
+  free: Int,
+}
+
+Roster is Shown {
+  fn text(self) -> Text {
+    people = if @people.is_empty() { "nobody" } else { @people.join(", ") }
+    if @free == 0 { "{@item}: {people} (full)" } else { "{@item}: {people} ({@free} free)" }
+  }
+}
+
 pub data Outcome {
   // Each person's item after trading. A newcomer who got nothing isn't here.
   holdings: Map<Text, Text>,
@@ -83,4 +99,6 @@ pub data Outcome {
   explanations: Map<Text, Explanation>,
   // The items that nobody ends up with.
   vacant: List<Text>,
+  // One for each item, in the market's order.
+  rosters: List<Roster>,
 }

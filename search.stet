@@ -9,7 +9,7 @@ part proofs/search
 
 import ./ledger { Ledger, maps_agree }
 import ./market { Market, Person, Lineup }
-import ./outcome { Explanation, Outcome, Right, Trade, is_circle }
+import ./outcome { Explanation, Outcome, Right, Roster, Trade, is_circle }
 import ./rules {
   explains, follows_rules, has_left, holder_trades_first, is_allowed, is_finished, is_first,
   is_outcome, is_unheld, item_of, past_is_kept, rank, reports,
@@ -100,7 +100,13 @@ fn Search.into_outcome(take self, market: Market) -> Outcome {
   }
 
   vacant = market.items.filter(item => not ledger.by_item.has(item))
-  Outcome { holdings, circles: ledger.circles, explanations, vacant }
+  rosters = market.items.map(item => roster_of(ledger, item))
+  Outcome { holdings, circles: ledger.circles, explanations, vacant, rosters }
+}
+
+fn roster_of(ledger: Ledger, item: Str) -> Roster {
+  trade = ledger.by_item.get(item) else return Roster { item, people: [], free: 1 }
+  Roster { item, people: [trade.person], free: 0 }
 }
 
 fn Search.join(edit self, person: Size) {

@@ -1,5 +1,5 @@
 // Markets that were worked out by hand.
-import circles { Explanation, Market, Outcome, Person, Trade, reassign }
+import circles { Explanation, Market, Outcome, Person, Roster, Trade, reassign }
 
 fn holder(name: Str, item: Str, ranking: Str) -> Person {
   Person { name, holds: item, ranking: names(ranking) }
@@ -117,4 +117,13 @@ test "an explanation has a line for each missed choice" {
       Choice 1 went in circle 2: Bo claims v by priority.
       Choice 2 went in circle 1: Ann keeps a.
     """
+}
+
+test "each item has a roster, in the market's order" {
+  people = [holder("Ann", "a", "b"), newcomer("Bo", "c")]
+  expect outcome_of("c a b", people, "Ann Bo").rosters == [
+    Roster { item: "c", people: ["Bo"], free: 0 },
+    Roster { item: "a", people: [], free: 1 },
+    Roster { item: "b", people: ["Ann"], free: 0 },
+  ]
 }

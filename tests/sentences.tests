@@ -1,6 +1,6 @@
 // The proofs stop at the outcome's value, but people read its sentences. These check that the
 // sentences tell all of it, however long a circle or a list of missed choices is.
-import circles { Market, Outcome, Person, Trade, reassign }
+import circles { Market, Outcome, Person, Roster, Trade, reassign }
 import ./markets { random_market }
 
 // Returns the trade that took an item, and the number that a reader knows its circle by.
@@ -49,3 +49,14 @@ test "a circle of any length names all of its trades" {
 
   expect "{reassign(Market { items, people, priority }).circles[0]}" == trades.join("; ")
 }
+
+fn roster_line(item: Str, take people: List<Text>, free: Int) -> Text {
+  "{Roster { item, people, free }}"
+}
+
+expect roster_line("early", ["Bo", "Cy"], 0) == "early: Bo, Cy (full)"
+expect roster_line("late", ["Ann"], 1) == "late: Ann (1 free)"
+expect roster_line("night", [], 2) == "night: nobody (2 free)"
+
+// Someone whose name is empty is still somebody.
+expect roster_line("night", [""], 1) == "night:  (1 free)"
