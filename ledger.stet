@@ -2,12 +2,29 @@
 
 import ./outcome { Circle, Trade, is_circle }
 
-// Each trade is also kept under its person and its item. Both have then left the market. The two
-// maps share one copy of it with everyone who misses that item.
+// Each trade is also kept under its person, who has then left the market, and under its item. The
+// two maps share one copy of it with everyone who misses that item.
 internal data Ledger {
   circles: List<Circle> = [],
   by_person: Map<Text, Frozen<Trade>> = Map(),
-  by_item: Map<Text, Frozen<Trade>> = Map(),
+  by_item: Map<Text, List<Frozen<Trade>>> = Map(),
+}
+
+// The trades that have taken an item's places, in the order of their circles.
+internal spec fn Ledger.takers(self, item: Text) -> [Frozen<Trade>] { @by_item.get(item) else [] }
+
+// The trade that took an item's last place, or none if the item remains.
+internal spec fn Ledger.filled_by(self, item: Text) -> Frozen<Trade>? {
+  last = @takers(item).last() else return none
+  if @takers(item).size == last.places { last } else { none }
+}
+
+internal fn Ledger.last_place(self, item: Str) -> Frozen<Trade>? {
+  claim result == @filled_by(item)
+
+  trades = try @by_item.get(item)
+  latest = try trades.last()
+  if trades.size == latest.places { latest } else { none }
 }
 
 // Whether each circle is closed, and the two maps hold just the circles' trades.
@@ -18,11 +35,13 @@ internal spec fn Ledger.is_indexed(self) -> Bool {
     is_circle(circle.trades, number) and every trade in circle.trades { @has(trade) }
   })
     and (every name, trade in @by_person { trade.person == name and @lists(trade) })
-    and every item, trade in @by_item { trade.item == item and @lists(trade) }
+    and every item, trades in @by_item {
+      every trade in trades { trade.item == item and @lists(trade) }
+    }
 }
 
 internal spec fn Ledger.has(self, trade: Trade) -> Bool {
-  @by_person.get(trade.person) == trade and @by_item.get(trade.item) == trade
+  @by_person.get(trade.person) is some(kept) and kept == trade and @takers(trade.item).has(kept)
 }
 
 spec fn Ledger.lists(self, trade: Trade) -> Bool {
@@ -34,7 +53,6 @@ internal spec fn Ledger.extends(self, before: Ledger, trades: [Trade]) -> Bool {
   @circles.size == before.circles.size + 1
     and (every trade in trades { @has(trade) })
     and adds(before.by_person, @by_person, trades)
-    and adds(before.by_item, @by_item, trades)
 }
 
 spec fn adds(
@@ -49,7 +67,7 @@ spec fn adds(
 internal fn Ledger.record(edit self, take trades: List<Trade>) {
   proved require @is_indexed() and is_circle(trades, @circles.size)
   proved require every trade in trades {
-    not @by_person.has(trade.person) and not @by_item.has(trade.item)
+    not @by_person.has(trade.person) and @filled_by(trade.item) is none
   }
 
   claim @is_indexed() and @extends(old self, old trades)
@@ -57,13 +75,11 @@ internal fn Ledger.record(edit self, take trades: List<Trade>) {
   for seat, trade in trades {
     invariant every earlier in trades[..seat] { @has(earlier) }
     invariant adds(old @by_person, @by_person, trades[..seat])
-      and adds(old @by_item, @by_item, trades[..seat])
     invariant every name, each in @by_person { each.person == name }
-    invariant every item, each in @by_item { each.item == item }
 
     kept = Frozen.of(trade)
     @by_person[trade.person] = kept
-    @by_item[trade.item] = kept
+    @by_item.get_or_insert(trade.item, []).push(kept)
   }
 
   @circles.push(Circle { trades })
@@ -76,8 +92,10 @@ internal proof fn maps_agree(ledger: Ledger) {
     trade.person == name and ledger.has(trade) and trade.circle < ledger.circles.size
   }
 
-  claim every item, trade in ledger.by_item {
-    trade.item == item and ledger.has(trade) and trade.circle < ledger.circles.size
+  claim every item: Text {
+    every trade in ledger.takers(item) {
+      trade.item == item and ledger.has(trade) and trade.circle < ledger.circles.size
+    }
   }
 }
 

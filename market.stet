@@ -19,14 +19,27 @@ internal fn Person.choice(self, missed: Size) -> Str? {
 pub data Market {
   // Every item, whether it's held or vacant.
   items: List<Text>,
+  // How many people each item has room for. An item that isn't here has one place.
+  places: Map<Text, Int> = Map(),
   people: List<Person>,
   // Everyone's name, in the order in which they may claim vacant items.
   priority: List<Text>,
 }
 
+pub spec fn Market.places_of(self, item: Text) -> Int {
+  if @places.has(item) { @places[item] } else { 1 }
+}
+
+internal fn Market.count_places(self, item: Str) -> Int {
+  claim result == @places_of(item)
+
+  @places.get(item) else 1
+}
+
 // Whether a market says just one thing about who holds and wants what, and who comes first.
 pub spec fn Market.is_consistent(self) -> Bool {
   is_distinct(@items)
+    and has_sound_places(@places, @items)
     and has_distinct_names(@people)
     and has_sound_holdings(@people, @items)
     and (every person in @people { has_sound_ranking(person, @items) })
@@ -37,6 +50,10 @@ pub spec fn is_distinct(names: [Text]) -> Bool {
   every i, name in names {
     every j in 0..i { names[j] != name }
   }
+}
+
+pub spec fn has_sound_places(places: Map<Text, Int>, items: [Text]) -> Bool {
+  every item, count in places { items.has(item) and count >= 1 }
 }
 
 pub spec fn has_distinct_names(people: [Person]) -> Bool {
@@ -68,6 +85,8 @@ pub spec fn names_everyone_once(priority: [Text], people: [Person]) -> Bool {
 // Why a market was refused. Carrying on would mean guessing who holds or wants what.
 pub type Problem =
   | repeated_item(item: Text)
+  | places_for_unknown_item(item: Text)
+  | no_places(item: Text)
   | repeated_person(person: Text)
   | holds_unknown_item(person: Text, item: Text)
   | two_holders(item: Text, first: Text, second: Text)
@@ -81,6 +100,8 @@ pub type Problem =
 pub spec fn Market.has_problem(self, problem: Problem) -> Bool {
   match problem {
     :repeated_item(item) => has_twice(@items, item)
+    :places_for_unknown_item(item) => @places.has(item) and not @items.has(item)
+    :no_places(item) => @items.has(item) and @places_of(item) < 1
     :repeated_person(name) => any i, person in @people {
       person.name == name and any j in 0..i { @people[j].name == name }
     }
@@ -109,14 +130,16 @@ pub spec fn Market.has_nothing_before(self, problem: Problem) -> Bool {
   }
 }
 
-// The items are checked first, then the people, their holdings, their rankings and the priority.
+// The items are checked first, then their places, the people, their holdings, their rankings and
+// the priority.
 pub spec fn stage(problem: Problem) -> Int {
   match problem {
     :repeated_item(_) => 1
-    :repeated_person(_) => 2
-    :holds_unknown_item(_, _) | :two_holders(_, _, _) => 3
-    :ranks_unknown_item(_, _) | :ranks_item_twice(_, _) => 4
-    :unknown_in_priority(_) | :repeated_in_priority(_) | :missing_from_priority(_) => 5
+    :places_for_unknown_item(_) | :no_places(_) => 2
+    :repeated_person(_) => 3
+    :holds_unknown_item(_, _) | :two_holders(_, _, _) => 4
+    :ranks_unknown_item(_, _) | :ranks_item_twice(_, _) => 5
+    :unknown_in_priority(_) | :repeated_in_priority(_) | :missing_from_priority(_) => 6
   }
 }
 
@@ -134,6 +157,8 @@ Problem is Shown {
   fn text(self) -> Text {
     match self {
       :repeated_item(item) => "{item} is listed twice among the items"
+      :places_for_unknown_item(item) => "{item} is given places, but isn't among the items"
+      :no_places(item) => "{item} has no places"
       :repeated_person(person) => "{person} is listed twice among the people"
       :holds_unknown_item(person, item) => "{person} holds {item}, which isn't among the items"
       :two_holders(item, first, second) => "{item} is held by both {first} and {second}"
@@ -185,6 +210,7 @@ internal fn check(market: Market) -> Lineup fails Problem {
   claim if succeeds { result.describes(market) }
 
   items = item_set(market)
+  check_places(market, items)
   positions = positions_by_name(market)
   holders = holders_by_item(market, items)
   for person in market.people { check_ranking(market, person, items) }
@@ -204,9 +230,20 @@ fn item_set(market: Market) -> Set<Text> fails Problem {
   seen
 }
 
+fn check_places(market: Market, items: Set<Text>) fails Problem {
+  proved require lists_items(items, market.items)
+  claim fails == not has_sound_places(market.places, market.items)
+  claim if fails problem { market.has_problem(problem) and stage(problem) == 2 }
+
+  for item, count in market.places {
+    if not items.has(item) { fail :places_for_unknown_item(item) }
+    if count < 1 { fail :no_places(item) }
+  }
+}
+
 fn positions_by_name(market: Market) -> Map<Text, Size> fails Problem {
   claim fails == not has_distinct_names(market.people)
-  claim if fails problem { market.has_problem(problem) and stage(problem) == 2 }
+  claim if fails problem { market.has_problem(problem) and stage(problem) == 3 }
   claim if succeeds { lists_positions(result, market.people) }
 
   var positions = Map<Text, Size>()
@@ -221,7 +258,7 @@ fn positions_by_name(market: Market) -> Map<Text, Size> fails Problem {
 fn holders_by_item(market: Market, items: Set<Text>) -> Map<Text, Size> fails Problem {
   proved require lists_items(items, market.items) and has_distinct_names(market.people)
   claim fails == not has_sound_holdings(market.people, market.items)
-  claim if fails problem { market.has_problem(problem) and stage(problem) == 3 }
+  claim if fails problem { market.has_problem(problem) and stage(problem) == 4 }
   claim if succeeds { lists_holders(result, market.people) }
 
   var holders = Map<Text, Size>()
@@ -241,7 +278,7 @@ fn holders_by_item(market: Market, items: Set<Text>) -> Map<Text, Size> fails Pr
 fn check_ranking(market: Market, person: Person, items: Set<Text>) fails Problem {
   proved require lists_items(items, market.items) and market.people.has(person)
   claim fails == not has_sound_ranking(person, market.items)
-  claim if fails problem { market.has_problem(problem) and stage(problem) == 4 }
+  claim if fails problem { market.has_problem(problem) and stage(problem) == 5 }
 
   var seen = Set<Str>()
   for place, item in person.ranking {
@@ -255,7 +292,7 @@ fn check_ranking(market: Market, person: Person, items: Set<Text>) fails Problem
 fn priority_positions(market: Market, positions: Map<Text, Size>) -> List<Size> fails Problem {
   proved require lists_positions(positions, market.people)
   claim fails == not names_everyone_once(market.priority, market.people)
-  claim if fails problem { market.has_problem(problem) and stage(problem) == 5 }
+  claim if fails problem { market.has_problem(problem) and stage(problem) == 6 }
   claim if succeeds { lists_priority(result, market) }
 
   var order = List<Size>(), seen = Set<Text>()

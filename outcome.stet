@@ -3,7 +3,7 @@
 // Why an item pointed at the person who offered it to a circle.
 pub type Right = holder | first_in_priority
 
-// One person's part in a circle: they pointed at an item, and got it.
+// One person's part in a circle: they pointed at an item, and got a place there.
 pub data Trade {
   // The circle's position in `Outcome.circles`.
   circle: Size,
@@ -12,6 +12,8 @@ pub data Trade {
   // Who the item pointed at. That's the circle's next person, or after its last, its first.
   offered_by: Text,
   right: Right,
+  // How many places the item has in all. The trade took one of them.
+  places: Int = 1,
 }
 
 Trade is Shown {
@@ -25,7 +27,7 @@ Trade is Shown {
   }
 }
 
-// People who traded with each other. Someone who keeps their item, or claims a vacant one outright,
+// People who traded with each other. Someone who keeps their item, or claims a free place outright,
 // is a circle of one.
 pub data Circle { trades: List<Trade> }
 
@@ -53,8 +55,8 @@ pub data Explanation {
   person: Text,
   // The trade that gave them their item, or none if they got nothing.
   got: Trade?,
-  // For each item that they ranked higher, best first, the earlier trade that took it. It's shared
-  // by all who missed that item, so its names aren't copied for each of them.
+  // For each item that they ranked higher, best first, the earlier trade that took its last place.
+  // It's shared by all who missed that item, so its names aren't copied for each of them.
   missed: List<Frozen<Trade>>,
 }
 
@@ -67,7 +69,8 @@ Explanation is Shown {
     }
 
     for rank, trade in @missed {
-      text.add("\n  Choice {rank + 1} went in circle {trade.circle + 1}: {trade}.")
+      fate = if trade.places == 1 { "went" } else { "filled its {trade.places} places" }
+      text.add("\n  Choice {rank + 1} {fate} in circle {trade.circle + 1}: {trade}.")
     }
 
     text

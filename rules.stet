@@ -46,7 +46,7 @@ internal spec fn explains(ledger: Ledger, person: Person, explanation: Explanati
     and explanation.missed.size == rank(person, item_of(ledger, person.name))
     and explanation.missed.size <= person.ranking.size
     and every place, trade in explanation.missed {
-      ledger.by_item.get(person.ranking[place]) == trade
+      ledger.filled_by(person.ranking[place]) == trade
     }
 }
 
@@ -116,5 +116,5 @@ internal spec fn has_traded(ledger: Ledger, name: Text, circle: Int) -> Bool {
 }
 
 internal spec fn was_taken(ledger: Ledger, item: Text, circle: Int) -> Bool {
-  ledger.by_item.get(item) is some(trade) and trade.circle < circle
+  ledger.filled_by(item) is some(trade) and trade.circle < circle
 }

@@ -100,13 +100,14 @@ fn Search.into_outcome(take self, market: Market) -> Outcome {
   }
 
   vacant = market.items.filter(item => not ledger.by_item.has(item))
-  rosters = market.items.map(item => roster_of(ledger, item))
+  rosters = market.items.map(item => roster_of(market, ledger, item))
   Outcome { holdings, circles: ledger.circles, explanations, vacant, rosters }
 }
 
-fn roster_of(ledger: Ledger, item: Str) -> Roster {
-  trade = ledger.by_item.get(item) else return Roster { item, people: [], free: 1 }
-  Roster { item, people: [trade.person], free: 0 }
+fn roster_of(market: Market, ledger: Ledger, item: Str) -> Roster {
+  places = market.count_places(item)
+  trades = ledger.by_item.get(item) else return Roster { item, people: [], free: places }
+  Roster { item, people: trades.map(trade => trade.person), free: places - trades.size }
 }
 
 fn Search.join(edit self, person: Size) {
@@ -158,7 +159,7 @@ fn Search.skip_gone(edit self, market: Market) {
 
   proof @held_items_remain(market)
   person = @path[@path.size - 1]
-  while @choice(market, person) is some(item) and @ledger.by_item.get(item) is some(trade) {
+  while @choice(market, person) is some(item) and @ledger.last_place(item) is some(trade) {
     invariant @missed.size == market.people.size
       and has_missed(@ledger, market.people[person], @missed[person])
     invariant every other in 0..@missed.size {
@@ -218,5 +219,6 @@ fn Search.trade_of(self, market: Market, lineup: Lineup, person: Size) -> Trade 
     item,
     offered_by: market.people[next].name,
     right,
+    places: market.count_places(item),
   }
 }

@@ -194,7 +194,7 @@ proof fn Runs.same_winner(self, circle: Int, again: Trade) {
 
   maps_agree(@real)
   maps_agree(@lied)
-  if @real.by_item.get(again.item) is some(trade) { prove @repeats(trade) }
+  if @real.filled_by(again.item) is some(trade) { prove @repeats(trade) }
 }
 
 // Someone who had left before the circle offers nothing in the other run but what they did then.
@@ -249,14 +249,14 @@ proof fn Runs.item_remains(self, circle: Int, time: Int, trade: Trade) {
     and @are_all_present(circle, time)
     and @real.has(trade)
     and trade.circle == circle
-  claim if @lied.by_item.get(trade.item) is some(again) and again.circle <= time {
+  claim if @lied.filled_by(trade.item) is some(again) and again.circle <= time {
     again.circle == time
       and again.offered_by == trade.offered_by
       and @trades_at(trade.offered_by, time)
   }
 
   offerer_trades_too(@real, trade)
-  if @lied.by_item.get(trade.item) is some(again) and again.circle <= time {
+  if @lied.filled_by(trade.item) is some(again) and again.circle <= time {
     prove @is_present(trade.offered_by, time)
     @same_offerer(circle, trade, again)
     offerer_trades_too(@lied, again)

@@ -21,7 +21,7 @@ proof fn gets_best_remaining(market: Market, ledger: Ledger, person: Person) {
   spec place = rank(person, item_of(ledger, person.name))
   claim place <= person.ranking.size and place <= rank(person, person.holds)
   claim every better in 0..place {
-    ledger.by_item.get(person.ranking[better]) is some(trade)
+    ledger.filled_by(person.ranking[better]) is some(trade)
       and trade.circle < circle_of(ledger, person.name)
   }
 
@@ -72,7 +72,7 @@ proof fn keeps_same_item(market: Market, ledger: Ledger, other: Map<Text, Text>,
   gets_best_remaining(market, ledger, person)
   place = rank(person, other.get(person.name))
   if place < rank(person, item_of(ledger, person.name))
-      and ledger.by_item.get(person.ranking[place]) is some(trade) {
+      and ledger.filled_by(person.ranking[place]) is some(trade) {
     prove is_allowed(market, ledger, trade)
     if market.people.first_where(each => each.name == trade.person) is some(winner) {
       keeps_same_item(market, ledger, other, winner)
@@ -86,5 +86,5 @@ proof fn run_explains(market: Market, ledger: Ledger, outcome: Outcome, person: 
 
   maps_agree(ledger)
   gets_best_remaining(market, ledger, person)
-  prove every _, trade in ledger.by_item { took_place(outcome, trade) }
+  prove every _, trade in ledger.by_person { took_place(outcome, trade) }
 }

@@ -4,11 +4,11 @@ part of rules
 // Nobody's item goes before they do.
 internal proof fn holder_trades_first(market: Market, ledger: Ledger, person: Person) {
   require market.is_consistent() and follows_rules(market, ledger) and market.people.has(person)
-  claim if person.holds is some(item) and ledger.by_item.get(item) is some(trade) {
+  claim if person.holds is some(item) and ledger.filled_by(item) is some(trade) {
     has_traded(ledger, person.name, trade.circle + 1)
   }
 
-  if person.holds is some(item) and ledger.by_item.get(item) is some(trade) {
+  if person.holds is some(item) and ledger.filled_by(item) is some(trade) {
     offerer_trades_too(ledger, trade)
   }
 }

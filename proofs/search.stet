@@ -41,13 +41,13 @@ spec fn Search.is_linked(self, market: Market) -> Bool {
 // These are the trades that took a person's best choices. Once they've traded, that's all of them.
 spec fn has_missed(ledger: Ledger, person: Person, missed: [Frozen<Trade>]) -> Bool {
   missed.size <= person.ranking.size
-    and (every place, trade in missed { ledger.by_item.get(person.ranking[place]) == trade })
+    and (every place, trade in missed { ledger.filled_by(person.ranking[place]) == trade })
     and if ledger.by_person.get(person.name) is some(own) { rank(person, own.item) == missed.size }
 }
 
 // The person at this depth of the path points at an item that's still there.
 spec fn Search.is_pointing(self, market: Market, depth: Size) -> Bool {
-  @choice(market, @path[depth]) is some(item) and not @ledger.by_item.has(item)
+  @choice(market, @path[depth]) is some(item) and @ledger.filled_by(item) is none
 }
 
 // Following the last pointer leads back to this depth of the path.
@@ -62,7 +62,7 @@ spec fn Search.leads_back(self, market: Market, lineup: Lineup, start: Size) -> 
 proof fn Search.held_items_remain(self, market: Market) {
   require @is_sound(market)
   claim every person in market.people {
-    if person.holds is some(item) and @ledger.by_item.has(item) {
+    if person.holds is some(item) and @ledger.filled_by(item) is not none {
       @ledger.by_person.has(person.name)
     }
   } by {
@@ -90,7 +90,7 @@ spec fn Search.is_trade_at(self, market: Market, start: Int, depth: Int, trade: 
     } else {
       is_unheld(market, @ledger, trade.item, trade.circle)
     })
-    and not @ledger.by_item.has(trade.item)
+    and @ledger.filled_by(trade.item) is none
     and rank(person, trade.item) == @missed[@path[depth]].size
     and is_allowed(market, @ledger, trade)
 }
@@ -119,7 +119,7 @@ proof fn Search.is_closed(self, market: Market, start: Size, trades: [Trade]) {
   require @is_sound(market) and @are_trades_from(market, start, trades)
   claim is_circle(trades, @ledger.circles.size)
   claim every trade in trades {
-    not @ledger.by_person.has(trade.person) and not @ledger.by_item.has(trade.item)
+    not @ledger.by_person.has(trade.person) and @ledger.filled_by(trade.item) is none
   }
 }
 

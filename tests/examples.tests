@@ -1,13 +1,6 @@
 // Markets that were worked out by hand.
 import circles { Explanation, Market, Outcome, Person, Roster, Trade, reassign }
-
-fn holder(name: Str, item: Str, ranking: Str) -> Person {
-  Person { name, holds: item, ranking: names(ranking) }
-}
-
-fn newcomer(name: Str, ranking: Str) -> Person { Person { name, ranking: names(ranking) } }
-
-fn names(words: Str) -> List<Text> { words.words().map(word => "{word}") }
+import ./markets { holder, names, newcomer }
 
 fn outcome_of(items: Str, take people: List<Person>, priority: Str) -> Outcome {
   reassign(Market { items: names(items), people, priority: names(priority) })

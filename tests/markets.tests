@@ -2,6 +2,14 @@
 import circles { Market, Person }
 import random
 
+pub fn holder(name: Str, item: Str, ranking: Str) -> Person {
+  Person { name, holds: item, ranking: names(ranking) }
+}
+
+pub fn newcomer(name: Str, ranking: Str) -> Person { Person { name, ranking: names(ranking) } }
+
+pub fn names(words: Str) -> List<Text> { words.words().map(word => "{word}") }
+
 fn numbered(prefix: Str, count: Size) -> List<Text> { List.filled_by(count, n => "{prefix}{n}") }
 
 // Returns a market of up to `limit` people and as many items. Some are newcomers, some items are

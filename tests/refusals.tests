@@ -17,6 +17,11 @@ fn all_problems(market: Market) -> List<Problem> {
   names = market.people.map(person => person.name)
   var problems = List<Problem>()
   for item in repeats(market.items) { problems.push(:repeated_item(item)) }
+  for item, count in market.places {
+    if not market.items.has(item) { problems.push(:places_for_unknown_item(item)) }
+    if count < 1 { problems.push(:no_places(item)) }
+  }
+
   for name in repeats(names) { problems.push(:repeated_person(name)) }
 
   for at, person in market.people {
@@ -86,7 +91,7 @@ test "as each problem is mended, the next is reported" {
 }
 
 // A place where a market can go wrong.
-type Slip = item | name | holding | ranking | extra_turn | lost_turn
+type Slip = item | places | name | holding | ranking | extra_turn | lost_turn
 
 // Puts a name where it may not belong, or drops one. The name may or may not be in the market.
 fn add_slip(edit market: Market, slip: Slip, edit rng: random.Rng) {
@@ -97,6 +102,7 @@ fn add_slip(edit market: Market, slip: Slip, edit rng: random.Rng) {
   edit person = market.people[rng.below(market.people.size)]
   match slip {
     :item => market.items.insert(rng.below(market.items.size + 1), item)
+    :places => market.places[item] = rng.below(5) - 1
     :name => person.name = name
     :holding => person.holds = item
     :ranking => person.ranking.insert(rng.below(person.ranking.size + 1), item)
