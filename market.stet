@@ -41,7 +41,7 @@ pub spec fn Market.is_consistent(self) -> Bool {
   is_distinct(@items)
     and has_sound_places(@places, @items)
     and has_distinct_names(@people)
-    and has_sound_holdings(@people, @items)
+    and has_sound_holdings(self)
     and (every person in @people { has_sound_ranking(person, @items) })
     and names_everyone_once(@priority, @people)
 }
@@ -62,12 +62,17 @@ pub spec fn has_distinct_names(people: [Person]) -> Bool {
   }
 }
 
-pub spec fn has_sound_holdings(people: [Person], items: [Text]) -> Bool {
-  every i, person in people {
+// Each holder's item exists, and has a place that the people before them don't hold.
+pub spec fn has_sound_holdings(market: Market) -> Bool {
+  every i, person in market.people {
     if person.holds is some(item) {
-      items.has(item) and every j in 0..i { people[j].holds != item }
+      market.items.has(item) and count_holders(market.people[..i], item) < market.places_of(item)
     }
   }
+}
+
+pub spec fn count_holders(people: [Person], item: Text) -> Int {
+  people.count(person => person.holds == item)
 }
 
 pub spec fn has_sound_ranking(person: Person, items: [Text]) -> Bool {
@@ -90,6 +95,7 @@ pub type Problem =
   | repeated_person(person: Text)
   | holds_unknown_item(person: Text, item: Text)
   | two_holders(item: Text, first: Text, second: Text)
+  | too_many_holders(person: Text, item: Text, places: Int)
   | ranks_unknown_item(person: Text, item: Text)
   | ranks_item_twice(person: Text, item: Text)
   | unknown_in_priority(person: Text)
@@ -107,11 +113,18 @@ pub spec fn Market.has_problem(self, problem: Problem) -> Bool {
     }
     :holds_unknown_item(name, item) => not @items.has(item)
       and any person in @people { person.name == name and person.holds == item }
-    :two_holders(item, first, second) => first != second and any i, person in @people {
-      person.name == second
-        and person.holds == item
-        and any j in 0..i { @people[j].name == first and @people[j].holds == item }
-    }
+    :two_holders(item, first, second) => @places_of(item) == 1
+      and first != second
+      and any i, person in @people {
+        person.name == second
+          and person.holds == item
+          and any j in 0..i { @people[j].name == first and @people[j].holds == item }
+      }
+    :too_many_holders(name, item, places) => places == @places_of(item)
+      and places > 1
+      and any i, person in @people {
+        person.name == name and person.holds == item and count_holders(@people[..i], item) == places
+      }
     :ranks_unknown_item(name, item) => not @items.has(item)
       and any person in @people { person.name == name and person.ranking.has(item) }
     :ranks_item_twice(name, item) => any person in @people {
@@ -137,7 +150,7 @@ pub spec fn stage(problem: Problem) -> Int {
     :repeated_item(_) => 1
     :places_for_unknown_item(_) | :no_places(_) => 2
     :repeated_person(_) => 3
-    :holds_unknown_item(_, _) | :two_holders(_, _, _) => 4
+    :holds_unknown_item(_, _) | :two_holders(_, _, _) | :too_many_holders(_, _, _) => 4
     :ranks_unknown_item(_, _) | :ranks_item_twice(_, _) => 5
     :unknown_in_priority(_) | :repeated_in_priority(_) | :missing_from_priority(_) => 6
   }
@@ -162,6 +175,9 @@ Problem is Shown {
       :repeated_person(person) => "{person} is listed twice among the people"
       :holds_unknown_item(person, item) => "{person} holds {item}, which isn't among the items"
       :two_holders(item, first, second) => "{item} is held by both {first} and {second}"
+      :too_many_holders(person, item, places) => {
+        "{person} holds {item}, whose {places} places are already held"
+      }
       :ranks_unknown_item(person, item) => "{person} ranks {item}, which isn't among the items"
       :ranks_item_twice(person, item) => "{person} ranks {item} twice"
       :unknown_in_priority(person) => "{person} is in the priority order, but not among the people"
@@ -169,20 +185,6 @@ Problem is Shown {
       :missing_from_priority(person) => "{person} is missing from the priority order"
     }
   }
-}
-
-// A checked market's holders and priority order, with each person as a position in its `people`.
-internal data Lineup { holders: Map<Text, Size>, priority: List<Size> }
-
-internal spec fn Lineup.describes(self, market: Market) -> Bool {
-  lists_holders(@holders, market.people) and lists_priority(@priority, market)
-}
-
-internal spec fn lists_holders(holders: Map<Text, Size>, people: [Person]) -> Bool {
-  (every item, holder in holders { holder < people.size and people[holder].holds == item })
-    and every position, person in people {
-      if person.holds is some(item) { holders.get(item) == position }
-    }
 }
 
 internal spec fn lists_priority(order: [Size], market: Market) -> Bool {
@@ -200,21 +202,22 @@ spec fn lists_positions(positions: Map<Text, Size>, people: [Person]) -> Bool {
     and every position, person in people { positions.get(person.name) == position }
 }
 
-// Checks a market, and fails with the first problem that it finds.
-internal fn check(market: Market) -> Lineup fails Problem {
+// Checks a market, and fails with the first problem that it finds. Returns its priority order, with
+// each person as a position in its `people`.
+internal fn check(market: Market) -> List<Size> fails Problem {
   claim fails == not market.is_consistent()
   claim if fails problem {
     market.has_problem(problem) and market.has_nothing_before(problem)
   }
 
-  claim if succeeds { result.describes(market) }
+  claim if succeeds { lists_priority(result, market) }
 
   items = item_set(market)
   check_places(market, items)
   positions = positions_by_name(market)
-  holders = holders_by_item(market, items)
+  check_holdings(market, items)
   for person in market.people { check_ranking(market, person, items) }
-  Lineup { holders, priority: priority_positions(market, positions) }
+  priority_positions(market, positions)
 }
 
 fn item_set(market: Market) -> Set<Text> fails Problem {
@@ -255,24 +258,27 @@ fn positions_by_name(market: Market) -> Map<Text, Size> fails Problem {
   positions
 }
 
-fn holders_by_item(market: Market, items: Set<Text>) -> Map<Text, Size> fails Problem {
+fn check_holdings(market: Market, items: Set<Text>) fails Problem {
   proved require lists_items(items, market.items) and has_distinct_names(market.people)
-  claim fails == not has_sound_holdings(market.people, market.items)
+  proved require has_sound_places(market.places, market.items)
+  claim fails == not has_sound_holdings(market)
   claim if fails problem { market.has_problem(problem) and stage(problem) == 4 }
-  claim if succeeds { lists_holders(result, market.people) }
 
-  var holders = Map<Text, Size>()
-  for position, person in market.people {
+  var counts = Map<Str, Int>()
+  for person in market.people {
     item = person.holds else continue
     if not items.has(item) { fail :holds_unknown_item(person.name, item) }
-    if holders.get(item) is some(first) {
-      fail :two_holders(item, market.people[first].name, person.name)
+
+    places = market.count_places(item)
+    edit held = counts.get_or_insert(item, 0)
+    if held == places {
+      if places > 1 { fail :too_many_holders(person.name, item, places) }
+      first = market.people.first_where(each => each.holds == item) else panic("it has a holder")
+      fail :two_holders(item, first.name, person.name)
     }
 
-    holders[item] = position
+    held += 1
   }
-
-  holders
 }
 
 fn check_ranking(market: Market, person: Person, items: Set<Text>) fails Problem {

@@ -10,11 +10,7 @@ fn sample() -> Market {
   }
 }
 
-test "a sound market gives its holders and its priority order" {
-  lineup = check(sample())
-  expect lineup.holders == Map.of_pairs([("attic", 0), ("bay", 1)])
-  expect lineup.priority == [2, 0, 1]
-}
+test "a sound market gives its priority order" { expect check(sample()) == [2, 0, 1] }
 
 expect check(Market { items: [], people: [], priority: [] }) succeeds
 

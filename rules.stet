@@ -66,7 +66,9 @@ internal spec fn is_allowed(market: Market, ledger: Ledger, trade: Trade) -> Boo
 
   (any person in market.people {
     person.name == trade.person and is_favorite(ledger, person, trade)
-  }) and is_rightly_offered(market, ledger, trade)
+  })
+    and trade.places == market.places_of(trade.item)
+    and is_rightly_offered(market, ledger, trade)
 }
 
 // Each person points at their favorite remaining item.
@@ -76,11 +78,12 @@ internal spec fn is_favorite(ledger: Ledger, person: Person, trade: Trade) -> Bo
     and every better in 0..place { was_taken(ledger, person.ranking[better], trade.circle) }
 }
 
-// Each item points at its holder, or else at the first person in priority.
+// Each item points at its first remaining holder, or else at the first person in priority.
 internal spec fn is_rightly_offered(market: Market, ledger: Ledger, trade: Trade) -> Bool {
   match trade.right {
     :holder => any person in market.people {
-      person.name == trade.offered_by and person.holds == trade.item
+      person.name == trade.offered_by
+        and is_first_holder(market, ledger, person, trade.item, trade.circle)
     }
     :first_in_priority => is_unheld(market, ledger, trade.item, trade.circle)
       and is_first(market, ledger, trade.offered_by, trade.circle)
@@ -88,6 +91,20 @@ internal spec fn is_rightly_offered(market: Market, ledger: Ledger, trade: Trade
 }
 
 // The rest describe the market as it was just before a circle traded.
+
+internal spec fn is_first_holder(
+  market: Market,
+  ledger: Ledger,
+  holder: Person,
+  item: Text,
+  circle: Int,
+) -> Bool {
+  holder.holds == item and every person in market.people {
+    if person.holds == item and turn(market, person.name) < turn(market, holder.name) {
+      has_traded(ledger, person.name, circle)
+    }
+  }
+}
 
 internal spec fn is_unheld(market: Market, ledger: Ledger, item: Text, circle: Int) -> Bool {
   every person in market.people {

@@ -1,18 +1,19 @@
 // Finds the circles, by following pointers from the first person in priority.
 //
-// The people who've been passed form a path, on which each points at an item that the next one
-// holds. When a pointer leads back into the path, its end is a circle, which trades. The rest of
-// the path is still good, so the search goes on from there. Each person joins the path once, and
-// goes down their ranking once, so the work is linear in the size of the market.
+// The people who've been passed form a path, on which each points at an item whose first remaining
+// holder is the next one. When a pointer leads back into the path, its end is a circle, which
+// trades. The rest of the path is still good, so the search goes on from there. Each person joins
+// the path once, and goes down their ranking once, so the work is linear in the size of the market.
 
 part proofs/search
 
+import ./holders { Holders }
 import ./ledger { Ledger, maps_agree }
-import ./market { Market, Person, Lineup }
+import ./market { Market, Person, lists_priority }
 import ./outcome { Explanation, Outcome, Right, Roster, Trade, is_circle }
 import ./rules {
   explains, follows_rules, has_left, holder_trades_first, is_allowed, is_finished, is_first,
-  is_outcome, is_unheld, item_of, past_is_kept, rank, reports,
+  is_first_holder, is_outcome, is_unheld, item_of, past_is_kept, rank, reports,
 }
 
 // A person is a position in the market's `people`.
@@ -26,18 +27,19 @@ type Search {
 }
 
 // Trades until everyone has left. Someone who joined an earlier path has left already.
-internal fn trade_all(market: Market, lineup: Lineup) -> Outcome {
-  proved require market.is_consistent() and lineup.describes(market)
+internal fn trade_all(market: Market, priority: [Size]) -> Outcome {
+  proved require market.is_consistent() and lists_priority(priority, market)
   claim terminates
   claim is_outcome(market, result)
 
   count = market.people.size
   var search = Search { joined_at: List.filled(count, none), missed: List.filled(count, []) }
-  for turn, first in lineup.priority {
+  var holders = Holders(market, priority)
+  for turn, first in priority {
     invariant search.is_sound(market) and search.path.is_empty()
-    invariant every earlier in lineup.priority[..turn] { search.joined_at[earlier] is not none }
+    invariant every earlier in priority[..turn] { search.joined_at[earlier] is not none }
 
-    if search.joined_at[first] is none { search.follow_from(market, lineup, first) }
+    if search.joined_at[first] is none { search.follow_from(market, edit holders, first) }
   }
 
   spec ledger = search.ledger
@@ -48,8 +50,8 @@ internal fn trade_all(market: Market, lineup: Lineup) -> Outcome {
 }
 
 // Trades circles until the first person in priority has left.
-fn Search.follow_from(edit self, market: Market, lineup: Lineup, first: Size) {
-  proved require @is_sound(market) and lineup.describes(market) and @path.is_empty()
+fn Search.follow_from(edit self, market: Market, edit holders: Holders, first: Size) {
+  proved require @is_sound(market) and @path.is_empty()
   proved require first < market.people.size and @joined_at[first] is none
   proved require is_first(market, @ledger, market.people[first].name, @ledger.circles.size)
   claim terminates
@@ -62,7 +64,7 @@ fn Search.follow_from(edit self, market: Market, lineup: Lineup, first: Size) {
     invariant @is_sound(market)
     decreases (unjoined(@joined_at), @path.size)
 
-    @step(market, lineup)
+    @step(market, edit holders)
   }
 }
 
@@ -118,8 +120,8 @@ fn Search.join(edit self, person: Size) {
 }
 
 // Follows one pointer from the end of the path.
-fn Search.step(edit self, market: Market, lineup: Lineup) {
-  proved require @is_sound(market) and lineup.describes(market) and not @path.is_empty()
+fn Search.step(edit self, market: Market, edit holders: Holders) {
+  proved require @is_sound(market) and not @path.is_empty()
   claim terminates
   claim @is_sound(market) and nobody_rejoins(old @joined_at, @joined_at)
   claim unjoined(@joined_at) < unjoined(old @joined_at)
@@ -133,8 +135,9 @@ fn Search.step(edit self, market: Market, lineup: Lineup) {
     return
   }
 
-  (next, _) = @target(market, lineup, item)
-  if @joined_at[next] is some(start) { @close_circle(market, lineup, start) } else { @join(next) }
+  // The path starts at the first person in priority.
+  next = holders.first(market, @ledger, item) else @path[0]
+  if @joined_at[next] is some(start) { @close_circle(market, start) } else { @join(next) }
 }
 
 fn Search.has_traded(self, market: Market, person: Size) -> Bool {
@@ -172,22 +175,9 @@ fn Search.skip_gone(edit self, market: Market) {
   }
 }
 
-// Returns who an item points at. The path starts at the first person in priority.
-fn Search.target(self, market: Market, lineup: Lineup, item: Str) -> (Size, Right) {
-  proved require lineup.describes(market) and not @path.is_empty()
-
-  if lineup.holders.get(item) is some(holder) and not @has_traded(market, holder) {
-    (holder, :holder)
-  } else {
-    (@path[0], :first_in_priority)
-  }
-}
-
 // Gives everyone on the path from `start` on the item that they point at.
-fn Search.close_circle(edit self, market: Market, lineup: Lineup, start: Size) {
-  proved require @is_sound(market)
-    and lineup.describes(market)
-    and @leads_back(market, lineup, start)
+fn Search.close_circle(edit self, market: Market, start: Size) {
+  proved require @is_sound(market) and @leads_back(market, start)
   claim @is_sound(market) and @joined_at == old @joined_at and @path.size == start
 
   var trades = List<Trade>()
@@ -195,8 +185,8 @@ fn Search.close_circle(edit self, market: Market, lineup: Lineup, start: Size) {
     // Each trade so far is one that the rules allow.
     invariant every seat, trade in trades { @is_trade_at(market, start, start + seat, trade) }
 
-    proof @pointer_is_allowed(market, lineup, start, depth)
-    trades.push(@trade_of(market, lineup, @path[depth]))
+    proof @pointer_is_allowed(market, start, depth)
+    trades.push(@trade_at(market, start, depth))
   }
 
   spec made = trades
@@ -206,19 +196,19 @@ fn Search.close_circle(edit self, market: Market, lineup: Lineup, start: Size) {
   proof stays_sound(market, old self, self, made)
 }
 
-// Returns the trade that a person makes if they get what they point at.
-fn Search.trade_of(self, market: Market, lineup: Lineup, person: Size) -> Trade {
-  proved require @is_sound(market) and lineup.describes(market)
-  proved require @path.has(person) and @choice(market, person) is not none
+// Returns the trade for one depth of the path, in a circle that begins at `start`.
+fn Search.trade_at(self, market: Market, start: Size, depth: Size) -> Trade {
+  proved require @is_sound(market) and start <= depth < @path.size
+  proved require @choice(market, @path[depth]) is not none
 
-  item = @choice(market, person) else panic("everyone in a circle points")
-  (next, right) = @target(market, lineup, item)
+  item = @choice(market, @path[depth]) else panic("everyone in a circle points")
+  next = market.people[@path[if depth + 1 < @path.size { depth + 1 } else { start }]]
   Trade {
     circle: @ledger.circles.size,
-    person: market.people[person].name,
+    person: market.people[@path[depth]].name,
     item,
-    offered_by: market.people[next].name,
-    right,
+    offered_by: next.name,
+    right: if next.holds == item { :holder } else { :first_in_priority },
     places: market.count_places(item),
   }
 }

@@ -51,11 +51,12 @@ spec fn Search.is_pointing(self, market: Market, depth: Size) -> Bool {
 }
 
 // Following the last pointer leads back to this depth of the path.
-spec fn Search.leads_back(self, market: Market, lineup: Lineup, start: Size) -> Bool {
+spec fn Search.leads_back(self, market: Market, start: Size) -> Bool {
   start < @path.size
     and @is_pointing(market, @path.size - 1)
     and @choice(market, @path[@path.size - 1]) is some(item)
-    and @target(market, lineup, item).0 == @path[start]
+    and (is_first_holder(market, @ledger, market.people[@path[start]], item, @ledger.circles.size)
+      or (start == 0 and is_unheld(market, @ledger, item, @ledger.circles.size)))
 }
 
 // An item stays in the market for as long as its holder does.
@@ -96,11 +97,11 @@ spec fn Search.is_trade_at(self, market: Market, start: Int, depth: Int, trade: 
 }
 
 // Each pointer in the circle is one that the rules allow.
-proof fn Search.pointer_is_allowed(self, market: Market, lineup: Lineup, start: Size, depth: Size) {
-  require @is_sound(market) and lineup.describes(market) and @leads_back(market, lineup, start)
+proof fn Search.pointer_is_allowed(self, market: Market, start: Size, depth: Size) {
+  require @is_sound(market) and @leads_back(market, start)
   require start <= depth < @path.size
   claim @is_pointing(market, depth)
-  claim if @trade_of(market, lineup, @path[depth]) returns trade {
+  claim if @trade_at(market, start, depth) returns trade {
     @is_trade_at(market, start, depth, trade)
   }
 

@@ -71,3 +71,74 @@ test "bad places are refused in their own order, after repeated items" {
       == "early is listed twice among the items"
   }
 }
+
+test "priority decides among holders" {
+  people = [
+    holder("Ann", "early", "late"),
+    holder("Bo", "early", "late"),
+    holder("Cy", "late", "early"),
+  ]
+  outcome = reassign(rota("early late", [("early", 2)], people, "Bo Ann Cy"))
+  expect circles_in(outcome) == ["Bo gets late from Cy; Cy gets early from Bo", "Ann keeps early"]
+  expect "{outcome.explanations["Ann"]}" == """
+    Ann keeps early in circle 2.
+      Choice 1 went in circle 1: Bo gets late from Cy.
+    """
+  expect rosters_in(outcome) == ["early: Cy, Ann (full)", "late: Bo (full)"]
+}
+
+test "a miss is explained by the trade that took the last place" {
+  people = [
+    holder("Ann", "early", ""),
+    holder("Bo", "early", ""),
+    newcomer("Cy", "early"),
+    newcomer("Di", "early"),
+  ]
+  outcome = reassign(rota("early", [("early", 3)], people, "Cy Di Bo Ann"))
+  expect circles_in(outcome) == ["Bo keeps early", "Ann keeps early", "Cy claims early by priority"]
+  expect "{outcome.explanations["Di"]}" == """
+    Di gets nothing.
+      Choice 1 filled its 3 places in circle 3: Cy claims early by priority.
+    """
+  expect rosters_in(outcome) == ["early: Bo, Ann, Cy (full)"]
+}
+
+test "a place that's left behind is free" {
+  people = [holder("Ann", "early", "late"), holder("Bo", "early", ""), newcomer("Cy", "early late")]
+  market = rota("early late night", [("early", 2), ("late", 2), ("night", 2)], people, "Ann Bo Cy")
+  outcome = reassign(market)
+  expect circles_in(outcome)
+    == ["Ann claims late by priority", "Bo keeps early", "Cy claims early by priority"]
+  expect rosters_in(outcome)
+    == ["early: Bo, Cy (full)", "late: Ann (1 free)", "night: nobody (2 free)"]
+  expect outcome.vacant == ["night"]
+}
+
+test "a free place can be had through someone's priority" {
+  people = [
+    holder("Ann", "early", "late"),
+    holder("Bo", "early", "late"),
+    newcomer("Cy", "early"),
+    newcomer("Di", "late early"),
+  ]
+  outcome = reassign(rota("early late", [("early", 2), ("late", 2)], people, "Cy Di Ann Bo"))
+  expect circles_in(outcome) == [
+    "Cy gets early from Ann; Ann gets late through Cy's priority",
+    "Di claims late by priority",
+    "Bo keeps early",
+  ]
+  expect "{outcome.explanations["Bo"]}" == """
+    Bo keeps early in circle 3.
+      Choice 1 filled its 2 places in circle 2: Di claims late by priority.
+    """
+  expect rosters_in(outcome) == ["early: Cy, Bo (full)", "late: Ann, Di (full)"]
+}
+
+test "the first holder too many is refused, in the order of the people" {
+  people = names("Ann Bo Cy Di").map(name => holder(name, "early", ""))
+  expect refusal(rota("early", [("early", 2)], people, "Di Cy Bo Ann"))
+    == "Cy holds early, whose 2 places are already held"
+  expect refusal(rota("early", [("early", 1)], people, "Di Cy Bo Ann"))
+    == "early is held by both Ann and Bo"
+  expect refusal(rota("early", [("early", 4)], people, "Di Cy Bo Ann")) is none
+}

@@ -27,9 +27,14 @@ fn all_problems(market: Market) -> List<Problem> {
   for at, person in market.people {
     item = person.holds else continue
     if not market.items.has(item) { problems.push(:holds_unknown_item(person.name, item)) }
-    for earlier in market.people[..at] {
-      if earlier.holds == item { problems.push(:two_holders(item, earlier.name, person.name)) }
+    earlier = market.people[..at].filter(other => other.holds == item)
+    places = market.places.get(item) else 1
+    if earlier.size < places { continue }
+    if places == 1 {
+      problems.push(:two_holders(item, earlier[0].name, person.name))
     }
+
+    if places > 1 { problems.push(:too_many_holders(person.name, item, places)) }
   }
 
   for person in market.people {
