@@ -12,12 +12,32 @@ pub fn names(words: Str) -> List<Text> { words.words().map(word => "{word}") }
 
 fn numbered(prefix: Str, count: Size) -> List<Text> { List.filled_by(count, n => "{prefix}{n}") }
 
+pub fn places_of(market: Market, item: Str) -> Int { market.places.get(item) else 1 }
+
+// Returns each item's name once for each of its places.
+pub fn all_places(market: Market) -> List<Text> {
+  market.items.flat_map(item => List.filled(places_of(market, item), item))
+}
+
+// Returns the places that are left once one of an item's is taken.
+pub fn without_one(places: [Text], item: Text) -> List<Text> {
+  at = places.find(item) else panic("the item has a place left")
+  places[..at] + places[at + 1..]
+}
+
 // Returns a market of up to `limit` people and as many items. Some are newcomers, some items are
-// vacant, and about half of the rankings are cut short.
-pub fn random_market(seed: u64, limit: Size) -> Market {
+// vacant, and about half of the rankings are cut short. With `most_places` above 1, there are fewer
+// items, so that they still fill up.
+pub fn random_market(seed: u64, limit: Size, most_places: Size) -> Market {
   var rng = random.new(seed)
-  items = numbered("item", rng.below(limit + 1))
-  var priority = numbered("person", rng.below(limit + 1)), unheld = copy items
+  items = numbered("item", rng.below(1 + if most_places > 1 { limit.ceil_div(2) } else { limit }))
+  var places = Map<Text, Int>()
+  for item in reverse items {
+    if most_places > 1 and rng.below(4) > 0 { places[item] = 1 + rng.below(most_places) }
+  }
+
+  var priority = numbered("person", rng.below(limit + 1))
+  var unheld = all_places(Market { items, places, people: [], priority: [] })
   rng.shuffle(edit unheld)
 
   var people = List<Person>()
@@ -33,7 +53,7 @@ pub fn random_market(seed: u64, limit: Size) -> Market {
   }
 
   rng.shuffle(edit priority)
-  Market { items, people, priority }
+  Market { items, places, people, priority }
 }
 
 // Returns every ranking of some or all of the items.
@@ -48,8 +68,13 @@ pub fn all_rankings(items: [Text]) -> List<List<Text>> {
 
 expect all_rankings(["a", "b", "c"]).size == 16
 
-// Calls `visit` with every market of three people and three items, up to their names.
 pub fn each_small_market<E>(visit: fn(Market) fails E) fails E {
+  each_market_of_three(visit)
+  each_rota_of_four(visit)
+}
+
+// Calls `visit` with every market of three people and three one-place items, up to their names.
+fn each_market_of_three<E>(visit: fn(Market) fails E) fails E {
   items = numbered("item", 3)
   priority = numbered("person", 3)
   rankings = all_rankings(items)
@@ -62,6 +87,29 @@ pub fn each_small_market<E>(visit: fn(Market) fails E) fails E {
       })
 
       visit(Market { items, people, priority })
+    }
+  }
+}
+
+// The same for four people and two items, one with two or three places and the other with no more.
+fn each_rota_of_four<E>(visit: fn(Market) fails E) fails E {
+  items = numbered("item", 2)
+  priority = numbered("person", 4)
+  rankings = all_rankings(items)
+  for holdings in 0..3.pow(4) {
+    for choices in 0..rankings.size.pow(4) {
+      people = List.filled_by(4, n => Person {
+        name: priority[n],
+        holds: items.get(holdings / 3.pow(n) % 3),
+        ranking: rankings[choices / rankings.size.pow(n) % rankings.size],
+      })
+
+      for (first, second) in [(2, 1), (2, 2), (3, 1), (3, 2), (3, 3)] {
+        places = Map.of_pairs([(items[0], first), (items[1], second)])
+        if places.all((item, count) => people.count(person => person.holds == item) <= count) {
+          visit(Market { items, places, people, priority })
+        }
+      }
     }
   }
 }

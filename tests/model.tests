@@ -1,7 +1,8 @@
 // Compares the package with a plain version, which is written from the spec's words. That one works
-// in rounds: everyone points afresh, and all the resulting circles trade at once.
-import circles { Market, Person, reassign }
-import ./markets { each_small_market, random_market }
+// in rounds: everyone points afresh, and all the resulting circles trade at once. An item is in
+// `items` once for each place that it has left.
+import circles { Market, Person, Roster, reassign }
+import ./markets { all_places, each_small_market, places_of, random_market, without_one }
 
 // Who got what, and who it pointed at.
 data Deal { item: Text, offered_by: Text }
@@ -32,7 +33,7 @@ fn is_in_circle(name: Str, deals: Map<Text, Deal>) -> Bool {
 
 fn trade_in_rounds(market: Market) -> Map<Text, Deal> {
   var people = market.people.sorted_by(person => market.priority.find(person.name) else 0)
-  var items = copy market.items, done = Map<Text, Deal>()
+  var items = all_places(market), done = Map<Text, Deal>()
   loop {
     people.retain(person => not done.has(person.name) and favorite(person, items) is not none)
     if people.is_empty() { return done }
@@ -41,7 +42,7 @@ fn trade_in_rounds(market: Market) -> Map<Text, Deal> {
     for name, deal in deals {
       if is_in_circle(name, deals) {
         done[name] = deal
-        items.retain(item => item != deal.item)
+        items = without_one(items, deal.item)
       }
     }
   }
@@ -56,6 +57,10 @@ fn expect_same_as_rounds(market: Market) {
     == expected
   expect outcome.holdings == Map.of_pairs(expected.map((name, deal) => ("{name}", "{deal.item}")))
   expect outcome.vacant == market.items.filter(item => trades.all(trade => trade.item != item))
+  expect outcome.rosters == market.items.map(item => {
+    people = trades.filter(trade => trade.item == item).map(trade => "{trade.person}")
+    Roster { item, free: places_of(market, item) - people.size, people }
+  })
 }
 
 test "every small market trades as it would in rounds" {
@@ -63,13 +68,13 @@ test "every small market trades as it would in rounds" {
 }
 
 test "a random market trades as it would in rounds" (seed: u64) {
-  expect_same_as_rounds(random_market(seed, each(6, 30)))
+  expect_same_as_rounds(random_market(seed, each(6, 30), most_places: each(1, 3)))
 }
 
 test "the circles can be replayed in the order that's given" (seed: u64) {
-  market = random_market(seed, 12)
+  market = random_market(seed, 12, most_places: each(1, 3))
   var people = market.people.sorted_by(person => market.priority.find(person.name) else 0)
-  var items = copy market.items
+  var items = all_places(market)
   for number, circle in reassign(market).circles {
     people.retain(person => favorite(person, items) is not none)
     deals = pointers(people, items)
@@ -80,21 +85,27 @@ test "the circles can be replayed in the order that's given" (seed: u64) {
     expect circle.trades[0].person == entry
 
     for seat, trade in circle.trades {
-      expect trade.circle == number
+      expect trade.circle == number and trade.places == places_of(market, trade.item)
       expect deals[trade.person] == Deal { item: trade.item, offered_by: trade.offered_by }
       expect trade.offered_by == circle.trades[(seat + 1) % circle.trades.size].person
       expect (trade.right is :holder) == people.any(person => person.holds == trade.item)
     }
 
     people.retain(person => circle.trades.all(trade => trade.person != person.name))
-    items.retain(item => circle.trades.all(trade => trade.item != item))
+    for trade in circle.trades { items = without_one(items, trade.item) }
   }
 
   expect people.all(person => favorite(person, items) is none)
 }
 
 test "the order in which people and items are listed changes no circle" (seed: u64) {
-  market = random_market(seed, 12)
+  market = random_market(seed, 12, most_places: each(1, 3))
   reversed = Market { ..market, items: market.items.reversed(), people: market.people.reversed() }
   expect reassign(reversed).circles == reassign(market).circles
+}
+
+test "spelling out that each item has one place changes nothing" (seed: u64) {
+  market = random_market(seed, 12, most_places: 1)
+  expect reassign(Market { ..market, places: Map.of(market.items, item => (item, 1)) })
+    == reassign(market)
 }

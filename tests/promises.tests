@@ -1,6 +1,8 @@
 // Tries the spec's four promises by brute force, without looking at how circles are found.
 import circles { Market, Person, reassign }
-import ./markets { all_rankings, each_small_market, random_market }
+import ./markets {
+  all_places, all_rankings, each_small_market, places_of, random_market, without_one,
+}
 
 // Returns what a person would accept, best first. Having nothing comes last, as none.
 fn acceptable(person: Person) -> List<Text?> {
@@ -13,47 +15,52 @@ fn acceptable(person: Person) -> List<Text?> {
 // A lower number is better. Anything that they wouldn't accept is worst of all.
 fn rank(person: Person, item: Text?) -> Int { acceptable(person).find(item) else Int.max_value() }
 
-fn expect_no_loss_or_sharing(market: Market) {
+fn expect_no_loss_or_crowding(market: Market) {
   holdings = reassign(market).holdings
-  expect Set.of(holdings.values()).size == holdings.size
+  for _, item in holdings {
+    expect holdings.count((_, held) => held == item) <= places_of(market, item)
+  }
+
   for person in market.people {
     expect rank(person, holdings.get(person.name)) <= rank(person, person.holds)
   }
 }
 
-test "nobody is worse off, and no item has two holders" (seed: u64) {
-  expect_no_loss_or_sharing(random_market(seed, 30))
+test "nobody is worse off, and no item has more holders than places" (seed: u64) {
+  expect_no_loss_or_crowding(random_market(seed, 30, most_places: each(1, 3)))
 }
 
-// Counts the ways to share out the items that leave none of these people worse off.
+// Counts the ways to share out the items that leave none of these people worse off. An item is in
+// `items` once for each place that it has left.
 fn ways_to_hurt_nobody(people: [Person], items: [Text], holdings: Map<Text, Text>) -> Int {
   person = people.first() else return 1
   var ways = 0
   for choice in acceptable(person).first_items(rank(person, holdings.get(person.name)) + 1) {
     if choice is some(item) and not items.has(item) { continue }
-    ways += ways_to_hurt_nobody(people[1..], items.filter(item => choice != item), holdings)
+    left = if choice is some(item) { without_one(items, item) } else { copy items }
+    ways += ways_to_hurt_nobody(people[1..], left, holdings)
   }
 
   ways
 }
 
 fn expect_no_further_trade(market: Market) {
-  expect ways_to_hurt_nobody(market.people, market.items, reassign(market).holdings) == 1
+  expect ways_to_hurt_nobody(market.people, all_places(market), reassign(market).holdings) == 1
 }
 
 test "any other holdings would hurt someone" (seed: u64) {
-  expect_no_further_trade(random_market(seed, 8))
+  expect_no_further_trade(random_market(seed, 8, most_places: each(1, 3)))
 }
 
 test "the three promises about one outcome hold in every small market" {
   each_small_market(market => {
-    expect_no_loss_or_sharing(market)
+    expect_no_loss_or_crowding(market)
     expect_no_further_trade(market)
   })
 }
 
 test "no other ranking would earn anyone a better item" (seed: u64) {
-  market = random_market(seed, 5)
+  market = random_market(seed, 5, most_places: each(1, 3))
   honest = reassign(market).holdings
   for position, person in market.people {
     var misreported = copy market
@@ -89,7 +96,7 @@ fn expect_no_group_gains(
 }
 
 test "people who misreport together change nothing, unless one of them loses" (seed: u64) {
-  market = random_market(seed, 3)
+  market = random_market(seed, 3, most_places: each(1, 3))
   var misreported = copy market
   expect_no_group_gains(market, reassign(market).holdings, edit misreported, 0)
 }
@@ -111,8 +118,8 @@ test "someone who takes a loss can help a friend" {
   expect reassign(market).holdings == Map.of_pairs([("Ann", "garden"), ("Cy", "attic")])
 }
 
-test "every missed choice is explained by an earlier trade" (seed: u64) {
-  market = random_market(seed, 20)
+test "every missed choice is explained by the earlier trade that took its last place" (seed: u64) {
+  market = random_market(seed, 20, most_places: each(1, 3))
   outcome = reassign(market)
   expect outcome.explanations.keys() == market.people.map(person => person.name)
   for person in market.people {
@@ -124,6 +131,8 @@ test "every missed choice is explained by an earlier trade" (seed: u64) {
 
     for trade in explanation.missed {
       expect outcome.circles[trade.circle].trades.has(trade)
+      so_far = outcome.circles[..trade.circle + 1].flat_map(circle => circle.trades)
+      expect so_far.count(other => other.item == trade.item) == places_of(market, trade.item)
       if explanation.got is some(own) { expect trade.circle < own.circle }
     }
   }

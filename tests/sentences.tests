@@ -1,34 +1,36 @@
 // The proofs stop at the outcome's value, but people read its sentences. These check that the
 // sentences tell all of it, however long a circle or a list of missed choices is.
 import circles { Market, Outcome, Person, Roster, Trade, reassign }
-import ./markets { random_market }
+import ./markets { places_of, random_market }
 
-// Returns the trade that took an item, and the number that a reader knows its circle by.
-fn where_it_went(outcome: Outcome, item: Str) -> (Trade, Int) {
-  for position, circle in outcome.circles {
-    if circle.trades.first_where(trade => trade.item == item) is some(trade) {
-      return (trade, position + 1)
-    }
+// Returns the last trade that matches, and the number that a reader knows its circle by.
+fn last_trade(outcome: Outcome, matches: fn(Trade) -> Bool) -> (Trade, Int) {
+  for position, circle in reverse outcome.circles {
+    if circle.trades.first_where(matches) is some(trade) { return (trade, position + 1) }
   }
 
-  panic("nobody got the item")
+  panic("there's such a trade")
 }
 
 test "an explanation says what was got, and where each better choice went" (seed: u64) {
-  market = random_market(seed, 60)
+  market = random_market(seed, 60, most_places: each(1, 3))
   outcome = reassign(market)
   for person in market.people {
     got = outcome.holdings.get(person.name)
     var lines: List<Text> = ["{person.name} gets nothing."]
     if got is some(item) {
-      (trade, circle) = where_it_went(outcome, item)
+      (trade, circle) =
+        last_trade(outcome, each => each.person == person.name and each.item == item)
       lines[0] = "{trade} in circle {circle}."
     }
 
     for place, item in person.ranking {
       if got == item { break }
-      (trade, circle) = where_it_went(outcome, item)
-      lines.push("  Choice {place + 1} went in circle {circle}: {trade}.")
+      (trade, circle) = last_trade(outcome, each => each.item == item)
+      lines.push(match places_of(market, item) {
+        1 => "  Choice {place + 1} went in circle {circle}: {trade}."
+        places => "  Choice {place + 1} filled its {places} places in circle {circle}: {trade}."
+      })
     }
 
     expect "{outcome.explanations[person.name]}" == lines.join("\n")
