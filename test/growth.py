@@ -16,7 +16,7 @@ SMALL, LARGE = 1024, 65536
 # a cost that grew with the square of the size would be 64 times as much.
 MAX_GROWTH = 1.3
 
-# This catches a cost that's in step but wasteful. The costliest shapes take about 1,900 and 1,100.
+# This catches a cost that's in step but wasteful. The costliest shapes take about 2,000 and 1,200.
 MAX_PER_ENTRY = {"work": 3000, "peak_bytes": 2000}
 
 # One name at a time is made this many bytes longer. Every shape has these names at the small size.
@@ -70,6 +70,12 @@ for shape in evaluate("Shape.all")[0]["results"][0].strip("[]").split(", "):
 [case] = evaluate('reassign_with_long_name(:one_wanted_item, 1000, "person 0", 10000)')
 if case["peak_bytes"] > 1000 * MAX_PER_ENTRY["peak_bytes"]:
     too_costly.append(f"a long name ({case['peak_bytes']} bytes)")
+
+two, billion = evaluate("free_after_two(each(2, 1_000_000_000))")
+for measure in MAX_PER_ENTRY:
+    print(f"{measure} is {two[measure]} with two places, and {billion[measure]} with a billion")
+    if not 0 < billion[measure] <= two[measure]:
+        too_costly.append(f"a billion places ({measure})")
 
 if too_costly:
     sys.exit("Too costly: " + ", ".join(too_costly))

@@ -10,6 +10,10 @@ type Shape =
   | one_long_ranking
   | full_rankings
   | refused_at_the_end
+  | all_hold_one_item
+  | all_want_one_item
+  | two_shifts_swap
+  | one_holder_too_many
 
 data WrongOutcome { shape: Shape }
 
@@ -23,6 +27,12 @@ fn market_of(count: Size, person: fn(Int) -> (Text?, List<Text>)) -> Market {
   })
 
   Market { items: List.filled_by(count, item), priority: people.map(each => each.name), people }
+}
+
+// Gives each of the first two items this many places.
+fn with_places(places: Int, take market: Market) -> Market {
+  market.places = Map.of_pairs([(item(0), places), (item(1), places)])
+  market
 }
 
 // Makes a market whose rankings have `size` entries in all.
@@ -44,11 +54,22 @@ fn Shape.market(self, size: Size) -> Market {
       _ = market.priority.pop()
       market
     }
+    // A newcomer waits for each holder in turn, and the item has to find its next one each time.
+    :all_hold_one_item =>
+      with_places(size, market_of(size, n => (if n == 0 { none } else { item(0) }, [item(0)])))
+    :all_want_one_item => with_places(size / 2, market_of(size, _ => (none, [item(0)])))
+    :two_shifts_swap =>
+      with_places(size / 2, market_of(size, n => (item(n % 2), [item(1 - n % 2)])))
+    :one_holder_too_many => with_places(size - 1, market_of(size, _ => (item(0), [item(1)])))
   }
 }
 
 fn ends_rightly(shape: Shape, size: Size) -> Bool {
   outcome = reassign(shape.market(size)) catch problem {
+    if shape is :one_holder_too_many {
+      return problem == :too_many_holders("person {size - 1}", item(0), size - 1)
+    }
+
     return shape is :refused_at_the_end and problem == :missing_from_priority("person {size - 1}")
   }
 
@@ -63,7 +84,12 @@ fn ends_rightly(shape: Shape, size: Size) -> Bool {
       rivals = size.isqrt()
       outcome.explanations.values().sum(each => each.missed.size) == rivals * (rivals - 1) / 2
     }
-    :refused_at_the_end => false
+    :all_hold_one_item =>
+      outcome.rosters[0].free == 0 and outcome.rosters[0].people[size - 1] == "person 0"
+    :all_want_one_item => outcome.rosters[0].people.size == size / 2
+      and outcome.explanations.values().sum(each => each.missed.size) == size / 2
+    :two_shifts_swap => outcome.circles.size == size / 2 and outcome.holdings["person 0"] == item(1)
+    :refused_at_the_end | :one_holder_too_many => false
   }
 }
 
@@ -72,6 +98,12 @@ fn lengthen(edit market: Market, name: Str, padding: Str) -> Int {
   var added = 0
   for edit each in market.items { added += pad_if_same(edit each, name, padding) }
   for edit each in market.priority { added += pad_if_same(edit each, name, padding) }
+  market.places = Map.of_pairs(market.places.map((key, places) => {
+    var padded = copy key
+    added += pad_if_same(edit padded, name, padding)
+    (padded, places)
+  }))
+
   for edit person in market.people {
     added += pad_if_same(edit person.name, name, padding)
     if edit person.holds is some(held) { added += pad_if_same(edit held, name, padding) }
@@ -93,10 +125,16 @@ pub fn reassign_with_long_name(shape: Shape, size: Size, name: Str, extra: Size)
   var market = shape.market(size)
   added = lengthen(edit market, name, "x".repeat(extra))
   _ = reassign(market) catch problem {
-    if shape is not :refused_at_the_end { fail problem }
+    if shape is not :refused_at_the_end and shape is not :one_holder_too_many { fail problem }
   }
 
   added
+}
+
+// Gives two people an item with this many places, and returns how many are left. Only growth.py
+// calls it.
+pub fn free_after_two(places: Int) -> Int {
+  reassign(with_places(places, market_of(2, n => (item(n), [item(0)])))).rosters[0].free
 }
 
 fn main() {
