@@ -27,6 +27,10 @@ internal fn Ledger.last_place(self, item: Str) -> Frozen<Trade>? {
   if trades.size == latest.places { latest } else { none }
 }
 
+internal spec fn Ledger.has_room_for(self, trade: Trade) -> Bool {
+  @filled_by(trade.item) is none and @takers(trade.item).size < trade.places
+}
+
 // Whether each circle is closed, and the two maps hold just the circles' trades.
 internal spec fn Ledger.is_indexed(self) -> Bool {
   opaque
@@ -35,9 +39,17 @@ internal spec fn Ledger.is_indexed(self) -> Bool {
     is_circle(circle.trades, number) and every trade in circle.trades { @has(trade) }
   })
     and (every name, trade in @by_person { trade.person == name and @lists(trade) })
-    and every item, trades in @by_item {
-      every trade in trades { trade.item == item and @lists(trade) }
-    }
+    and every item: Text { @has_in_order(item) }
+}
+
+// Whether an item's takers are trades for it, one to a circle, and no more than it has places.
+internal spec fn Ledger.has_in_order(self, item: Text) -> Bool {
+  every place, trade in @takers(item) {
+    trade.item == item
+      and @by_person.get(trade.person) == trade
+      and place < trade.places
+      and every earlier in 0..place { @takers(item)[earlier].circle < trade.circle }
+  }
 }
 
 internal spec fn Ledger.has(self, trade: Trade) -> Bool {
@@ -53,6 +65,9 @@ internal spec fn Ledger.extends(self, before: Ledger, trades: [Trade]) -> Bool {
   @circles.size == before.circles.size + 1
     and (every trade in trades { @has(trade) })
     and adds(before.by_person, @by_person, trades)
+    and every item: Text {
+      before.filled_by(item) is none or @filled_by(item) == before.filled_by(item)
+    }
 }
 
 spec fn adds(
@@ -66,23 +81,47 @@ spec fn adds(
 
 internal fn Ledger.record(edit self, take trades: List<Trade>) {
   proved require @is_indexed() and is_circle(trades, @circles.size)
-  proved require every trade in trades {
-    not @by_person.has(trade.person) and @filled_by(trade.item) is none
-  }
+  proved require every trade in trades { not @by_person.has(trade.person) and @has_room_for(trade) }
 
   claim @is_indexed() and @extends(old self, old trades)
 
+  proof maps_agree(self)
   for seat, trade in trades {
     invariant every earlier in trades[..seat] { @has(earlier) }
     invariant adds(old @by_person, @by_person, trades[..seat])
     invariant every name, each in @by_person { each.person == name }
+    invariant every item: Text { @has_in_order(item) }
+    invariant every item: Text {
+      @takers(item) == (old self).takers(item)
+        or any earlier in trades[..seat] { earlier.item == item }
+    }
 
-    kept = Frozen.of(trade)
-    @by_person[trade.person] = kept
-    @by_item.get_or_insert(trade.item, []).push(kept)
+    invariant every _, each in @by_person { @has(each) }
+
+    prove @takers(trade.item) == (old self).takers(trade.item)
+    @index(Frozen.of(trade))
   }
 
   @circles.push(Circle { trades })
+}
+
+fn Ledger.index(edit self, trade: Frozen<Trade>) {
+  proved require every item: Text { @has_in_order(item) }
+  proved require every _, each in @by_person { @has(each) }
+  proved require not @by_person.has(trade.person) and @takers(trade.item).size < trade.places
+  proved require every earlier in @takers(trade.item) { earlier.circle < trade.circle }
+  claim every item: Text { @has_in_order(item) }
+  claim every _, each in @by_person { @has(each) }
+  claim every item: Text {
+    item == trade.item or @takers(item) == (old self).takers(item)
+  }
+
+  @by_person[trade.person] = trade
+  @by_item.get_or_insert(trade.item, []).push(trade)
+  prove @takers(trade.item) == (old self).takers(trade.item) + [trade]
+  prove every item: Text {
+    item == trade.item or @takers(item) == (old self).takers(item)
+  }
 }
 
 // A trade that's in one map is in the other, and its circle has traded.

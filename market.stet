@@ -265,7 +265,13 @@ fn check_holdings(market: Market, items: Set<Text>) fails Problem {
   claim if fails problem { market.has_problem(problem) and stage(problem) == 4 }
 
   var counts = Map<Str, Int>()
-  for person in market.people {
+  for position, person in market.people {
+    invariant every item: Text {
+      (counts.get(item) else 0) == count_holders(market.people[..position], item)
+    }
+
+    invariant every item: Text { (counts.get(item) else 0) <= market.places_of(item) }
+
     item = person.holds else continue
     if not items.has(item) { fail :holds_unknown_item(person.name, item) }
 

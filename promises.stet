@@ -4,12 +4,14 @@ pub module
 
 part proofs/promises, proofs/honesty
 
-import ./circles { Market, Outcome, Person, reassign }
+import ./circles { Market, Outcome, Person, Roster, reassign }
 import ./ledger { Ledger, maps_agree, offerer_trades_too, offers_once }
+import ./market { is_distinct }
 import ./outcome { Trade, is_circle, next_seat }
 import ./rules {
-  follows_rules, has_left, has_traded, holder_trades_first, is_allowed, is_favorite, is_finished,
-  is_first, is_outcome, is_unheld, item_of, rank, reports, turn, was_taken,
+  fills_at_its_places, follows_rules, has_left, has_traded, holder_trades_first, is_allowed,
+  is_favorite, is_finished, is_first, is_outcome, is_unheld, item_of, rank, reports, turn,
+  was_taken, winners, winners_hold_it,
 }
 
 // A holder ranks having nothing below the item that they brought, so this covers that too.
@@ -44,7 +46,7 @@ pub proof fn every_move_was_asked_for(market: Market, person: Person) {
   nobody_is_worse_off(market, person)
 }
 
-pub proof fn no_item_has_two_holders(market: Market) {
+pub proof fn no_item_has_too_many_holders(market: Market) {
   claim if reassign(market) returns outcome { is_allocation(market, outcome.holdings) }
 
   if reassign(market) returns outcome {
@@ -52,6 +54,38 @@ pub proof fn no_item_has_two_holders(market: Market) {
       if is_run(market, ledger, outcome) { is_allocation(market, outcome.holdings) }
     } by {
       run_allocates(market, ledger, outcome)
+    }
+  }
+}
+
+// The same promise for an item with one place, without any counting.
+pub proof fn no_item_has_two_holders(market: Market) {
+  claim if reassign(market) returns outcome {
+    every name, item in outcome.holdings {
+      if market.places_of(item) == 1 {
+        every other, held in outcome.holdings { other == name or held != item }
+      }
+    }
+  }
+
+  no_item_has_too_many_holders(market)
+}
+
+pub proof fn every_roster_is_right(market: Market, position: Size) {
+  require position < market.items.size
+  claim if reassign(market) returns outcome {
+    outcome.rosters.size == market.items.size
+      and is_right_roster(market, outcome, market.items[position], outcome.rosters[position])
+  }
+
+  if reassign(market) returns outcome {
+    prove every ledger: Ledger {
+      if is_run(market, ledger, outcome) {
+        outcome.rosters.size == market.items.size
+          and is_right_roster(market, outcome, market.items[position], outcome.rosters[position])
+      }
+    } by {
+      run_fills_roster(market, ledger, outcome, position)
     }
   }
 }
@@ -126,8 +160,41 @@ pub proof fn every_miss_is_explained(market: Market, person: Person) {
   }
 }
 
+// Nobody misses an item that ends with a free place.
+pub proof fn every_missed_item_is_full(market: Market, person: Person, item: Text) {
+  require market.people.has(person)
+  claim if reassign(market) returns outcome
+      and rank(person, item) < rank(person, outcome.holdings.get(person.name)) {
+    holders_of(outcome.holdings, item).size == market.places_of(item)
+  }
+
+  if reassign(market) returns outcome
+      and rank(person, item) < rank(person, outcome.holdings.get(person.name)) {
+    prove every ledger: Ledger {
+      if is_run(market, ledger, outcome) {
+        holders_of(outcome.holdings, item).size == market.places_of(item)
+      }
+    } by {
+      gets_best_remaining(market, ledger, person)
+      fills_at_its_places(market, ledger, item)
+      run_counts_holders(market, ledger, outcome, item)
+    }
+  }
+}
+
+// Whether a roster names just an item's holders, once each, and its other places are free.
+pub spec fn is_right_roster(market: Market, outcome: Outcome, item: Text, roster: Roster) -> Bool {
+  roster.item == item
+    and is_distinct(roster.people)
+    and (every name: Text {
+      roster.people.has(name) == (outcome.holdings.get(name) == item)
+    })
+    and roster.free >= 0
+    and roster.people.size + roster.free == market.places_of(item)
+}
+
 // Whether a person's explanation names what they got, and for each item that they ranked higher, a
-// trade that gave it to someone else in an earlier circle.
+// trade that gave it to someone else in an earlier circle, and was the last to give it to anyone.
 pub spec fn is_explained(outcome: Outcome, person: Person) -> Bool {
   explanation = outcome.explanations.get(person.name) else return false
   got = outcome.holdings.get(person.name)
@@ -137,6 +204,7 @@ pub spec fn is_explained(outcome: Outcome, person: Person) -> Bool {
     and every place, trade in explanation.missed {
       person.ranking.get(place) == trade.item
         and took_place(outcome, trade)
+        and is_last_for_its_item(outcome, trade)
         and trade.person != person.name
         and if explanation.got is some(own) { trade.circle < own.circle }
     }
@@ -146,6 +214,12 @@ pub spec fn took_place(outcome: Outcome, trade: Trade) -> Bool {
   outcome.circles.get(trade.circle) is some(circle)
     and circle.trades.has(trade)
     and outcome.holdings.get(trade.person) == trade.item
+}
+
+pub spec fn is_last_for_its_item(outcome: Outcome, trade: Trade) -> Bool {
+  every number, circle in outcome.circles {
+    every other in circle.trades { other.item != trade.item or number <= trade.circle }
+  }
 }
 
 // Whether two markets are the same, except perhaps for the ranking of the person at one position.
@@ -160,6 +234,7 @@ pub spec fn differs_in_one_ranking(market: Market, other: Market, position: Int)
 // Whether two markets are the same, except perhaps for anyone's ranking.
 pub spec fn differs_only_in_rankings(market: Market, other: Market) -> Bool {
   other.items == market.items
+    and (every item: Text { other.places_of(item) == market.places_of(item) })
     and other.priority == market.priority
     and other.people.size == market.people.size
     and every position, person in market.people {
@@ -181,13 +256,21 @@ pub spec fn hurts_a_liar(
   }
 }
 
-// Whether these holdings give the market's items to its people, and none to two of them.
+// Whether these holdings give the market's items to its people, and none to more than it has
+// places.
 pub spec fn is_allocation(market: Market, holdings: Map<Text, Text>) -> Bool {
   every name, item in holdings {
     market.items.has(item)
       and market.priority.has(name)
-      and every other, held in holdings { other == name or held != item }
+      and holders_of(holdings, item).size <= market.places_of(item)
   }
+}
+
+pub spec fn holders_of(holdings: Map<Text, Text>, item: Text) -> [Text] {
+  claim is_distinct(result)
+  claim every name: Text { result.has(name) == (holdings.get(name) == item) }
+
+  holdings.keys().filter(name => holdings.get(name) == item)
 }
 
 // Whether someone would rather have their item in `after` than their item in `before`.

@@ -5,8 +5,9 @@ pub module
 
 part proofs/rules
 
-import ./circles { Explanation, Market, Outcome, Person, Trade }
+import ./circles { Explanation, Market, Outcome, Person, Roster, Trade }
 import ./ledger { Ledger, maps_agree, offerer_trades_too }
+import ./market { count_holders, has_sound_holdings, is_distinct }
 
 // How much a person wants an item, or to have none. Lower is better. After their ranking comes what
 // they brought, then having nothing, and then any item that they didn't list.
@@ -31,6 +32,10 @@ internal spec fn reports(market: Market, ledger: Ledger, outcome: Outcome) -> Bo
   outcome.circles == ledger.circles
     and (every name: Text { outcome.holdings.get(name) == item_of(ledger, name) })
     and outcome.vacant == market.items.filter(item => not ledger.by_item.has(item))
+    and outcome.rosters.size == market.items.size
+    and (every position, item in market.items {
+      is_roster(market, ledger, item, outcome.rosters[position])
+    })
     and (every name, _ in outcome.explanations { market.has_person(name) })
     and every person in market.people {
       outcome.explanations.get(person.name) is some(explanation)
@@ -39,6 +44,16 @@ internal spec fn reports(market: Market, ledger: Ledger, outcome: Outcome) -> Bo
 }
 
 internal spec fn item_of(ledger: Ledger, name: Text) -> Text? { ledger.by_person.get(name)?.item }
+
+internal spec fn is_roster(market: Market, ledger: Ledger, item: Text, roster: Roster) -> Bool {
+  roster.item == item
+    and roster.people == winners(ledger, item)
+    and roster.free == market.places_of(item) - roster.people.size
+}
+
+internal spec fn winners(ledger: Ledger, item: Text) -> [Text] {
+  ledger.takers(item).map(trade => trade.person)
+}
 
 internal spec fn explains(ledger: Ledger, person: Person, explanation: Explanation) -> Bool {
   explanation.person == person.name

@@ -12,8 +12,9 @@ import ./ledger { Ledger, maps_agree }
 import ./market { Market, Person, lists_priority }
 import ./outcome { Explanation, Outcome, Right, Roster, Trade, is_circle }
 import ./rules {
-  explains, follows_rules, has_left, holder_trades_first, is_allowed, is_finished, is_first,
-  is_first_holder, is_outcome, is_unheld, item_of, past_is_kept, rank, reports,
+  explains, fills_at_its_places, follows_rules, has_left, holder_trades_first, is_allowed,
+  is_finished, is_first, is_first_holder, is_outcome, is_roster, is_unheld, item_of, past_is_kept,
+  rank, reports,
 }
 
 // A person is a position in the market's `people`.
@@ -36,6 +37,7 @@ internal fn trade_all(market: Market, priority: [Size]) -> Outcome {
   var search = Search { joined_at: List.filled(count, none), missed: List.filled(count, []) }
   var holders = Holders(market, priority)
   for turn, first in priority {
+    invariant holders.describes(market, search.ledger)
     invariant search.is_sound(market) and search.path.is_empty()
     invariant every earlier in priority[..turn] { search.joined_at[earlier] is not none }
 
@@ -52,16 +54,17 @@ internal fn trade_all(market: Market, priority: [Size]) -> Outcome {
 // Trades circles until the first person in priority has left.
 fn Search.follow_from(edit self, market: Market, edit holders: Holders, first: Size) {
   proved require @is_sound(market) and @path.is_empty()
+  proved require holders.describes(market, @ledger)
   proved require first < market.people.size and @joined_at[first] is none
   proved require is_first(market, @ledger, market.people[first].name, @ledger.circles.size)
   claim terminates
-  claim @is_sound(market) and @path.is_empty()
+  claim @is_sound(market) and holders.describes(market, @ledger) and @path.is_empty()
   claim @joined_at[first] is not none and nobody_rejoins(old @joined_at, @joined_at)
 
   @join(first)
   while not @path.is_empty() {
     // Each step keeps the rules, and either brings in someone new or shortens the path.
-    invariant @is_sound(market)
+    invariant @is_sound(market) and holders.describes(market, @ledger)
     decreases (unjoined(@joined_at), @path.size)
 
     @step(market, edit holders)
@@ -107,6 +110,9 @@ fn Search.into_outcome(take self, market: Market) -> Outcome {
 }
 
 fn roster_of(market: Market, ledger: Ledger, item: Str) -> Roster {
+  proved require market.places_of(item) >= 1
+  claim is_roster(market, ledger, item, result)
+
   places = market.count_places(item)
   trades = ledger.by_item.get(item) else return Roster { item, people: [], free: places }
   Roster { item, people: trades.map(trade => trade.person), free: places - trades.size }
@@ -121,9 +127,10 @@ fn Search.join(edit self, person: Size) {
 
 // Follows one pointer from the end of the path.
 fn Search.step(edit self, market: Market, edit holders: Holders) {
-  proved require @is_sound(market) and not @path.is_empty()
+  proved require @is_sound(market) and holders.describes(market, @ledger) and not @path.is_empty()
   claim terminates
   claim @is_sound(market) and nobody_rejoins(old @joined_at, @joined_at)
+  claim holders.describes(market, @ledger)
   claim unjoined(@joined_at) < unjoined(old @joined_at)
     or (@joined_at == old @joined_at and @path.size < old @path.size)
 
@@ -179,6 +186,7 @@ fn Search.skip_gone(edit self, market: Market) {
 fn Search.close_circle(edit self, market: Market, start: Size) {
   proved require @is_sound(market) and @leads_back(market, start)
   claim @is_sound(market) and @joined_at == old @joined_at and @path.size == start
+  claim every name, _ in old @ledger.by_person { @ledger.by_person.has(name) }
 
   var trades = List<Trade>()
   for depth in start..@path.size {

@@ -187,22 +187,26 @@ spec fn position_of(market: Market, name: Text) -> Int {
   market.people.find_where(person => person.name == name) else market.people.size
 }
 
-// An item that went before the circle goes to someone who did too.
+// An item that filled before the circle is filled by the same people again.
 proof fn Runs.same_winner(self, circle: Int, again: Trade) {
   require @has_reached(circle) and @lied.has(again) and was_taken(@real, again.item, circle)
   claim has_traded(@real, again.person, circle)
 
   maps_agree(@real)
   maps_agree(@lied)
-  if @real.filled_by(again.item) is some(trade) { prove @repeats(trade) }
+  winners_hold_it(@real, again.item)
+  winners_hold_it(@lied, again.item)
+  fills_at_its_places(@market, @real, again.item)
+  fills_at_its_places(@misreported, @lied, again.item)
+  fits_in(winners(@real, again.item), winners(@lied, again.item))
 }
 
-// Someone who had left before the circle offers nothing in the other run but what they did then.
-proof fn Runs.offers_what_is_gone(self, circle: Int, position: Int, offer: Trade) {
+// Someone who had left before the circle offers to nobody in the other run but whom they did then.
+proof fn Runs.offers_as_before(self, circle: Int, position: Int, offer: Trade) {
   require @has_reached(circle) and @lied.has(offer) and 0 <= position < @market.people.size
   require @market.people[position].name == offer.offered_by
     and has_left(@real, @market.people[position], circle)
-  claim was_taken(@real, offer.item, circle)
+  claim has_traded(@real, offer.person, circle)
 
   maps_agree(@real)
   offerer_trades_too(@lied, offer)
@@ -214,11 +218,13 @@ proof fn Runs.offers_what_is_gone(self, circle: Int, position: Int, offer: Trade
   if @real.by_person.get(offer.offered_by) is some(own) { offers_once(@real, own) }
 }
 
-// One of the circle's items points at the same person in both runs, as long as they're present.
+// Apart from the earlier circles' trades, one of the circle's items is offered by the same person
+// in both runs, as long as they're present.
 proof fn Runs.same_offerer(self, circle: Int, trade: Trade, again: Trade) {
   require @has_reached(circle) and @real.has(trade) and trade.circle == circle
   require @lied.has(again)
     and again.item == trade.item
+    and not has_traded(@real, again.person, circle)
     and @is_present(trade.offered_by, again.circle)
   claim again.offered_by == trade.offered_by
 
@@ -238,9 +244,14 @@ proof fn Runs.same_offerer(self, circle: Int, trade: Trade, again: Trade) {
   one = position_of(@market, trade.offered_by)
   other = position_of(@misreported, again.offered_by)
   prove one < @market.people.size and other < @market.people.size
-  if has_left(@real, @market.people[other], circle) { @offers_what_is_gone(circle, other, again) }
+  if has_left(@real, @market.people[other], circle) { @offers_as_before(circle, other, again) }
   prove not has_left(@real, @market.people[other], circle)
   prove not has_left(@lied, @misreported.people[one], again.circle)
+
+  // Each was there when the item pointed at the other, so neither comes first.
+  prove again.right == trade.right
+  prove turn(@market, trade.offered_by) <= turn(@market, again.offered_by)
+  prove turn(@market, again.offered_by) <= turn(@market, trade.offered_by)
 }
 
 // While the circle's people are all present, so are its items. One that goes takes its offerer.
@@ -249,19 +260,53 @@ proof fn Runs.item_remains(self, circle: Int, time: Int, trade: Trade) {
     and @are_all_present(circle, time)
     and @real.has(trade)
     and trade.circle == circle
-  claim if @lied.filled_by(trade.item) is some(again) and again.circle <= time {
-    again.circle == time
-      and again.offered_by == trade.offered_by
-      and @trades_at(trade.offered_by, time)
+  claim if @lied.filled_by(trade.item) is some(last) and last.circle <= time {
+    last.circle == time and @trades_at(trade.offered_by, time)
   }
 
-  offerer_trades_too(@real, trade)
-  if @lied.filled_by(trade.item) is some(again) and again.circle <= time {
-    prove @is_present(trade.offered_by, time)
-    @same_offerer(circle, trade, again)
-    offerer_trades_too(@lied, again)
-    if @real.by_person.get(trade.offered_by) is some(next) { _ = @member(circle, next) }
+  if @lied.filled_by(trade.item) is some(last) and last.circle <= time {
+    @has_a_later_winner(circle, trade)
+    winners_hold_it(@lied, trade.item)
+    maps_agree(@lied)
+    if winners(@lied, trade.item).first_where(name => not has_traded(@real, name, circle))
+        is some(name) {
+      @takes_its_offerer(circle, time, trade, @lied.by_person[name])
+    }
   }
+}
+
+// The earlier circles left a place for this trade, so their people alone can't fill its item.
+proof fn Runs.has_a_later_winner(self, circle: Int, trade: Trade) {
+  require @has_reached(circle) and @real.has(trade) and trade.circle == circle
+  require @lied.filled_by(trade.item) is not none
+  claim any name in winners(@lied, trade.item) { not has_traded(@real, name, circle) }
+
+  winners_hold_it(@real, trade.item)
+  winners_hold_it(@lied, trade.item)
+  fills_at_its_places(@market, @real, trade.item)
+  fills_at_its_places(@misreported, @lied, trade.item)
+  if every name in winners(@lied, trade.item) { has_traded(@real, name, circle) } {
+    fits_in(winners(@lied, trade.item), winners(@real, trade.item))
+    prove winners(@real, trade.item).has(trade.person)
+  }
+}
+
+proof fn Runs.takes_its_offerer(self, circle: Int, time: Int, trade: Trade, again: Trade) {
+  require @has_reached(circle)
+    and @are_all_present(circle, time)
+    and @real.has(trade)
+    and trade.circle == circle
+  require @lied.has(again) and again.item == trade.item and again.circle <= time
+  require not has_traded(@real, again.person, circle)
+  claim again.circle == time
+    and again.offered_by == trade.offered_by
+    and @trades_at(trade.offered_by, time)
+
+  offerer_trades_too(@real, trade)
+  prove @is_present(trade.offered_by, time)
+  @same_offerer(circle, trade, again)
+  offerer_trades_too(@lied, again)
+  if @real.by_person.get(trade.offered_by) is some(next) { _ = @member(circle, next) }
 }
 
 // The first of the circle's people to leave either trades, or sees their item traded.
@@ -295,6 +340,7 @@ proof fn Runs.passes_it_on(self, circle: Int, time: Int, trade: Trade) {
   // They do no worse, and the next step shows that they do no better.
   prove rank(person, item_of(@lied, person.name)) <= rank(person, trade.item)
   @gets_no_better(circle, position, trade)
+  @takes_its_offerer(circle, time, trade, @lied.by_person[trade.person])
 }
 
 // Once one of the circle's people trades, the same goes for the next, and so all the way round.

@@ -34,10 +34,43 @@ proof fn run_allocates(market: Market, ledger: Ledger, outcome: Outcome) {
 
   maps_agree(ledger)
   prove every name, trade in ledger.by_person {
-    market.items.has(trade.item) and market.priority.has(name)
+    market.items.has(trade.item)
+      and market.priority.has(name)
+      and holders_of(outcome.holdings, trade.item).size <= market.places_of(trade.item)
   } by {
     prove is_allowed(market, ledger, trade)
+    fills_at_its_places(market, ledger, trade.item)
+    run_counts_holders(market, ledger, outcome, trade.item)
   }
+}
+
+// Some different names from a list are no more than it has, and if they're as many, they're all.
+proof fn fits_in(names: [Text], all: [Text]) {
+  require is_distinct(names) and every name in names { all.has(name) }
+  claim names.size <= all.size
+  claim if names.size == all.size {
+    every name in all { names.has(name) }
+  }
+
+  pigeonhole(names, name => name, all)
+}
+
+proof fn run_counts_holders(market: Market, ledger: Ledger, outcome: Outcome, item: Text) {
+  require is_run(market, ledger, outcome)
+  claim holders_of(outcome.holdings, item).size == ledger.takers(item).size
+
+  winners_hold_it(ledger, item)
+  fits_in(winners(ledger, item), holders_of(outcome.holdings, item))
+  fits_in(holders_of(outcome.holdings, item), winners(ledger, item))
+}
+
+proof fn run_fills_roster(market: Market, ledger: Ledger, outcome: Outcome, position: Size) {
+  require is_run(market, ledger, outcome) and position < market.items.size
+  claim outcome.rosters.size == market.items.size
+    and is_right_roster(market, outcome, market.items[position], outcome.rosters[position])
+
+  winners_hold_it(ledger, market.items[position])
+  fills_at_its_places(market, ledger, market.items[position])
 }
 
 proof fn run_is_efficient(
@@ -57,8 +90,8 @@ proof fn run_is_efficient(
   }
 }
 
-// If nobody may lose, then nobody can gain, since a better item went to someone in an earlier
-// circle, who by the same argument has to keep it.
+// If nobody may lose, then nobody can gain, since a better item was filled by people in earlier
+// circles, who by the same argument have to keep it.
 proof fn keeps_same_item(market: Market, ledger: Ledger, other: Map<Text, Text>, person: Person) {
   require is_complete(market, ledger) and is_allocation(market, other) and market.people.has(person)
   require every each in market.people {
@@ -71,12 +104,18 @@ proof fn keeps_same_item(market: Market, ledger: Ledger, other: Map<Text, Text>,
   maps_agree(ledger)
   gets_best_remaining(market, ledger, person)
   place = rank(person, other.get(person.name))
-  if place < rank(person, item_of(ledger, person.name))
-      and ledger.filled_by(person.ranking[place]) is some(trade) {
-    prove is_allowed(market, ledger, trade)
-    if market.people.first_where(each => each.name == trade.person) is some(winner) {
-      keeps_same_item(market, ledger, other, winner)
+  if place < rank(person, item_of(ledger, person.name)) {
+    item = person.ranking[place]
+    winners_hold_it(ledger, item)
+    prove every name in winners(ledger, item) { other.get(name) == item } by {
+      prove is_allowed(market, ledger, ledger.by_person[name])
+      if market.people.first_where(each => each.name == name) is some(winner) {
+        keeps_same_item(market, ledger, other, winner)
+      }
     }
+
+    fills_at_its_places(market, ledger, item)
+    fits_in(winners(ledger, item), holders_of(other, item))
   }
 }
 
@@ -87,4 +126,11 @@ proof fn run_explains(market: Market, ledger: Ledger, outcome: Outcome, person: 
   maps_agree(ledger)
   gets_best_remaining(market, ledger, person)
   prove every _, trade in ledger.by_person { took_place(outcome, trade) }
+  prove every item: Text {
+    if ledger.filled_by(item) is some(last) {
+      last.item == item and ledger.has(last) and is_last_for_its_item(outcome, last)
+    }
+  } by {
+    prove ledger.has_in_order(item)
+  }
 }

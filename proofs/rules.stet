@@ -1,16 +1,84 @@
 // What follows from the rules, whatever search finds the circles.
 part of rules
 
-// Nobody's item goes before they do.
+// An item remains just while it has fewer takers than places.
+internal proof fn fills_at_its_places(market: Market, ledger: Ledger, item: Text) {
+  require market.is_consistent() and follows_rules(market, ledger)
+  claim ledger.takers(item).size <= market.places_of(item)
+  claim (ledger.filled_by(item) is none) == (ledger.takers(item).size < market.places_of(item))
+
+  prove ledger.has_in_order(item)
+
+  if ledger.takers(item).last() is some(last) { prove is_allowed(market, ledger, last) }
+}
+
+// Nobody's item goes before they do. While they stay, each of its places takes another of its
+// holders with it, and there are too few of those to fill it.
 internal proof fn holder_trades_first(market: Market, ledger: Ledger, person: Person) {
   require market.is_consistent() and follows_rules(market, ledger) and market.people.has(person)
   claim if person.holds is some(item) and ledger.filled_by(item) is some(trade) {
     has_traded(ledger, person.name, trade.circle + 1)
   }
 
-  if person.holds is some(item) and ledger.filled_by(item) is some(trade) {
-    offerer_trades_too(ledger, trade)
+  if person.holds is some(item)
+      and ledger.filled_by(item) is some(last)
+      and not has_traded(ledger, person.name, last.circle + 1) {
+    holders = holder_names(market, item)
+    prove ledger.has_in_order(item)
+    maps_agree(ledger)
+    prove every trade in ledger.takers(item) {
+      trade.circle <= last.circle
+        and holders.has(trade.offered_by)
+        and ledger.by_person.get(trade.offered_by)?.circle == trade.circle
+    } by {
+      offerer_trades_too(ledger, trade)
+      prove is_allowed(market, ledger, trade)
+    }
+
+    fills_at_its_places(market, ledger, item)
+    pigeonhole(ledger.takers(item), trade => trade.offered_by, holders)
   }
+}
+
+spec fn holder_names(market: Market, item: Text) -> [Text] {
+  opaque
+
+  require market.is_consistent()
+  claim result.size <= market.places_of(item)
+  claim every person in market.people {
+    if person.holds == item { result.has(person.name) }
+  }
+
+  proof holders_fit(market, item, market.people.size)
+  proof filter_is(market.people, person => person.holds == item)
+
+  market.people.filter(person => person.holds == item).map(person => person.name)
+}
+
+proof fn holders_fit(market: Market, item: Text, count: Int) {
+  require has_sound_holdings(market)
+    and market.places_of(item) >= 0
+    and 0 <= count <= market.people.size
+  decreases count
+  claim count_holders(market.people[..count], item) <= market.places_of(item)
+
+  if count > 0 { holders_fit(market, item, count - 1) }
+}
+
+// An item's winners are just those who traded for it, once each.
+internal proof fn winners_hold_it(ledger: Ledger, item: Text) {
+  require ledger.is_indexed()
+  claim is_distinct(winners(ledger, item))
+  claim every name: Text {
+    winners(ledger, item).has(name) == (item_of(ledger, name) == item)
+  }
+
+  claim if ledger.filled_by(item) is some(last) {
+    every name in winners(ledger, item) { has_traded(ledger, name, last.circle + 1) }
+  }
+
+  maps_agree(ledger)
+  prove ledger.has_in_order(item)
 }
 
 // A later circle changes nothing about the earlier ones.

@@ -31,10 +31,11 @@ spec fn Search.tracks_everyone(self, market: Market) -> Bool {
     }
 }
 
-// Each person on the path points at an item that the next one holds.
+// Each person on the path points at an item whose first remaining holder is the next one.
 spec fn Search.is_linked(self, market: Market) -> Bool {
   every depth in 1..@path.size {
-    @choice(market, @path[depth - 1]) is some(item) and market.people[@path[depth]].holds == item
+    @choice(market, @path[depth - 1]) is some(item)
+      and is_first_holder(market, @ledger, market.people[@path[depth]], item, @ledger.circles.size)
   }
 }
 
@@ -91,7 +92,7 @@ spec fn Search.is_trade_at(self, market: Market, start: Int, depth: Int, trade: 
     } else {
       is_unheld(market, @ledger, trade.item, trade.circle)
     })
-    and @ledger.filled_by(trade.item) is none
+    and @ledger.has_room_for(trade)
     and rank(person, trade.item) == @missed[@path[depth]].size
     and is_allowed(market, @ledger, trade)
 }
@@ -107,6 +108,7 @@ proof fn Search.pointer_is_allowed(self, market: Market, start: Size, depth: Siz
 
   @held_items_remain(market)
   maps_agree(@ledger)
+  if @choice(market, @path[depth]) is some(item) { fills_at_its_places(market, @ledger, item) }
 }
 
 spec fn Search.are_trades_from(self, market: Market, start: Int, trades: [Trade]) -> Bool {
@@ -115,12 +117,12 @@ spec fn Search.are_trades_from(self, market: Market, start: Int, trades: [Trade]
     and every seat, trade in trades { @is_trade_at(market, start, start + seat, trade) }
 }
 
-// The trades form a loop of people and items that haven't traded before.
+// The trades form a loop of people who haven't traded before, and items that have room.
 proof fn Search.is_closed(self, market: Market, start: Size, trades: [Trade]) {
   require @is_sound(market) and @are_trades_from(market, start, trades)
   claim is_circle(trades, @ledger.circles.size)
   claim every trade in trades {
-    not @ledger.by_person.has(trade.person) and @ledger.filled_by(trade.item) is none
+    not @ledger.by_person.has(trade.person) and @ledger.has_room_for(trade)
   }
 }
 
