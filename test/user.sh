@@ -35,6 +35,37 @@ fn seating(market: Market) -> Map<Text, Text> {
   reassign(market).holdings
 }
 
+pub fn shift(market: Market, at: Size) -> List<Text> {
+  require at < market.items.size
+  claim if succeeds { result.size <= (market.places.get(market.items[at]) else 1) }
+
+  proof promises.every_roster_is_right(market, at)
+  reassign(market).rosters[at].people
+}
+
+// These two fail if the promise about further trades leaves out a plan that fits.
+pub proof fn an_item_each_fits(market: Market, plan: Map<Text, Text>) {
+  require market.places.is_empty()
+  require every name, item in plan {
+    market.items.has(item)
+      and market.priority.has(name)
+      and every other, held in plan { other == name or held != item }
+  }
+
+  claim promises.is_allocation(market, plan)
+
+  prove every _, item in plan { promises.holders_of(plan, item).size <= 1 } by {
+    holders = promises.holders_of(plan, item)
+    if holders.size > 1 { prove holders.has(holders[0]) and holders.has(holders[1]) }
+  }
+}
+
+pub proof fn one_full_shift_fits(market: Market, plan: Map<Text, Text>, early: Text) {
+  require market.items.has(early) and market.places.get(early) == plan.size
+  require every name, item in plan { item == early and market.priority.has(name) }
+  claim promises.is_allocation(market, plan)
+}
+
 pub proof fn every_gain_has_a_loser(market: Market, plan: Map<Text, Text>, person: Person) {
   require promises.is_allocation(market, plan) and market.people.has(person)
   claim if reassign(market) returns outcome
