@@ -1,9 +1,10 @@
 // Reassigns items that people already hold, such as offices, lockers or shifts, by top trading
-// cycles. There may be vacant items and newcomers too.
+// cycles. There may be vacant items, items with several places, and newcomers too.
 //
-// Each person points at their favorite remaining item. Each item points at its holder, or if it has
-// none left in the market, at the first person in priority. The people in a circle get the items
-// that they point at and leave, and this repeats until nobody is pointing.
+// Each person points at their favorite remaining item. Each item points at whichever of its
+// remaining holders is earliest in priority, or if it has none, at the first person in priority.
+// The people in a circle each take a place of the item that they point at and leave. An item
+// remains until its last place is taken, and this repeats until nobody is pointing.
 
 pub module
 

@@ -22,7 +22,7 @@ pub data Market {
   // How many people each item has room for. An item that isn't here has one place.
   places: Map<Text, Int> = Map(),
   people: List<Person>,
-  // Everyone's name, in the order in which they may claim vacant items.
+  // Everyone's name, in the order in which they may claim free places, and an item's holders trade.
   priority: List<Text>,
 }
 
