@@ -98,13 +98,13 @@ internal fn Ledger.record(edit self, take trades: List<Trade>) {
 
     invariant every _, each in @by_person { @has(each) }
 
-    prove @takers(trade.item) == (old self).takers(trade.item)
     @index(Frozen.of(trade))
   }
 
   @circles.push(Circle { trades })
 }
 
+// Adds a trade to both maps.
 fn Ledger.index(edit self, trade: Frozen<Trade>) {
   proved require every item: Text { @has_in_order(item) }
   proved require every _, each in @by_person { @has(each) }

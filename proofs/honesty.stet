@@ -287,6 +287,8 @@ proof fn Runs.has_a_later_winner(self, circle: Int, trade: Trade) {
   fills_at_its_places(@misreported, @lied, trade.item)
   if every name in winners(@lied, trade.item) { has_traded(@real, name, circle) } {
     fits_in(winners(@lied, trade.item), winners(@real, trade.item))
+
+    // Then both runs have the same winners, yet this one isn't from an earlier circle.
     prove winners(@real, trade.item).has(trade.person)
   }
 }

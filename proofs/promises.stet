@@ -32,7 +32,6 @@ proof fn run_allocates(market: Market, ledger: Ledger, outcome: Outcome) {
   require is_run(market, ledger, outcome)
   claim is_allocation(market, outcome.holdings)
 
-  maps_agree(ledger)
   prove every name, trade in ledger.by_person {
     market.items.has(trade.item)
       and market.priority.has(name)
@@ -101,7 +100,6 @@ proof fn keeps_same_item(market: Market, ledger: Ledger, other: Map<Text, Text>,
   decreases circle_of(ledger, person.name)
   claim other.get(person.name) == item_of(ledger, person.name)
 
-  maps_agree(ledger)
   gets_best_remaining(market, ledger, person)
   place = rank(person, other.get(person.name))
   if place < rank(person, item_of(ledger, person.name)) {

@@ -6,10 +6,6 @@ internal proof fn fills_at_its_places(market: Market, ledger: Ledger, item: Text
   require market.is_consistent() and follows_rules(market, ledger)
   claim ledger.takers(item).size <= market.places_of(item)
   claim (ledger.filled_by(item) is none) == (ledger.takers(item).size < market.places_of(item))
-
-  prove ledger.has_in_order(item)
-
-  if ledger.takers(item).last() is some(last) { prove is_allowed(market, ledger, last) }
 }
 
 // Nobody's item goes before they do. While they stay, each of its places takes another of its
@@ -78,7 +74,6 @@ internal proof fn winners_hold_it(ledger: Ledger, item: Text) {
   }
 
   maps_agree(ledger)
-  prove ledger.has_in_order(item)
 }
 
 // A later circle changes nothing about the earlier ones.
