@@ -21,6 +21,8 @@ pub data Market {
   items: List<Text>,
   // How many people each item has room for. An item that isn't here has one place.
   places: Map<Text, Int> = Map(),
+  // The items that nobody may move into. Rankings may still list them, and their holders may stay.
+  closed: Set<Text> = Set(),
   people: List<Person>,
   // Everyone's name, in the order in which they may claim free places, and an item's holders trade.
   priority: List<Text>,
@@ -40,6 +42,7 @@ internal fn Market.count_places(self, item: Str) -> Int {
 pub spec fn Market.is_consistent(self) -> Bool {
   is_distinct(@items)
     and has_sound_places(@places, @items)
+    and (every item in @closed { @items.has(item) })
     and has_distinct_names(@people)
     and has_sound_holdings(self)
     and (every person in @people { has_sound_ranking(person, @items) })
@@ -92,6 +95,7 @@ pub type Problem =
   | repeated_item(item: Text)
   | places_for_unknown_item(item: Text)
   | no_places(item: Text)
+  | closes_unknown_item(item: Text)
   | repeated_person(person: Text)
   | holds_unknown_item(person: Text, item: Text)
   | two_holders(item: Text, first: Text, second: Text)
@@ -108,6 +112,7 @@ pub spec fn Market.has_problem(self, problem: Problem) -> Bool {
     :repeated_item(item) => has_twice(@items, item)
     :places_for_unknown_item(item) => @places.has(item) and not @items.has(item)
     :no_places(item) => @items.has(item) and @places_of(item) < 1
+    :closes_unknown_item(item) => @closed.has(item) and not @items.has(item)
     :repeated_person(name) => any i, person in @people {
       person.name == name and any j in 0..i { @people[j].name == name }
     }
@@ -143,16 +148,17 @@ pub spec fn Market.has_nothing_before(self, problem: Problem) -> Bool {
   }
 }
 
-// The items are checked first, then their places, the people, their holdings, their rankings and
-// the priority.
+// The items are checked first, then their places, the closed items, the people, their holdings,
+// their rankings and the priority.
 pub spec fn stage(problem: Problem) -> Int {
   match problem {
     :repeated_item(_) => 1
     :places_for_unknown_item(_) | :no_places(_) => 2
-    :repeated_person(_) => 3
-    :holds_unknown_item(_, _) | :two_holders(_, _, _) | :too_many_holders(_, _, _) => 4
-    :ranks_unknown_item(_, _) | :ranks_item_twice(_, _) => 5
-    :unknown_in_priority(_) | :repeated_in_priority(_) | :missing_from_priority(_) => 6
+    :closes_unknown_item(_) => 3
+    :repeated_person(_) => 4
+    :holds_unknown_item(_, _) | :two_holders(_, _, _) | :too_many_holders(_, _, _) => 5
+    :ranks_unknown_item(_, _) | :ranks_item_twice(_, _) => 6
+    :unknown_in_priority(_) | :repeated_in_priority(_) | :missing_from_priority(_) => 7
   }
 }
 
@@ -172,6 +178,7 @@ Problem is Shown {
       :repeated_item(item) => "{item} is listed twice among the items"
       :places_for_unknown_item(item) => "{item} is given places, but isn't among the items"
       :no_places(item) => "{item} has no places"
+      :closes_unknown_item(item) => "{item} is closed, but isn't among the items"
       :repeated_person(person) => "{person} is listed twice among the people"
       :holds_unknown_item(person, item) => "{person} holds {item}, which isn't among the items"
       :two_holders(item, first, second) => "{item} is held by both {first} and {second}"
@@ -214,6 +221,7 @@ internal fn check(market: Market) -> List<Size> fails Problem {
 
   items = item_set(market)
   check_places(market, items)
+  check_closed(market, items)
   positions = positions_by_name(market)
   check_holdings(market, items)
   for person in market.people { check_ranking(market, person, items) }
@@ -244,9 +252,19 @@ fn check_places(market: Market, items: Set<Text>) fails Problem {
   }
 }
 
+fn check_closed(market: Market, items: Set<Text>) fails Problem {
+  proved require lists_items(items, market.items)
+  claim fails == any item in market.closed { not market.items.has(item) }
+  claim if fails problem { market.has_problem(problem) and stage(problem) == 3 }
+
+  for item in market.closed {
+    if not items.has(item) { fail :closes_unknown_item(item) }
+  }
+}
+
 fn positions_by_name(market: Market) -> Map<Text, Size> fails Problem {
   claim fails == not has_distinct_names(market.people)
-  claim if fails problem { market.has_problem(problem) and stage(problem) == 3 }
+  claim if fails problem { market.has_problem(problem) and stage(problem) == 4 }
   claim if succeeds { lists_positions(result, market.people) }
 
   var positions = Map<Text, Size>()
@@ -262,7 +280,7 @@ fn check_holdings(market: Market, items: Set<Text>) fails Problem {
   proved require lists_items(items, market.items) and has_distinct_names(market.people)
   proved require has_sound_places(market.places, market.items)
   claim fails == not has_sound_holdings(market)
-  claim if fails problem { market.has_problem(problem) and stage(problem) == 4 }
+  claim if fails problem { market.has_problem(problem) and stage(problem) == 5 }
 
   var counts = Map<Str, Int>()
   for position, person in market.people {
@@ -290,7 +308,7 @@ fn check_holdings(market: Market, items: Set<Text>) fails Problem {
 fn check_ranking(market: Market, person: Person, items: Set<Text>) fails Problem {
   proved require lists_items(items, market.items) and market.people.has(person)
   claim fails == not has_sound_ranking(person, market.items)
-  claim if fails problem { market.has_problem(problem) and stage(problem) == 5 }
+  claim if fails problem { market.has_problem(problem) and stage(problem) == 6 }
 
   var seen = Set<Str>()
   for place, item in person.ranking {
@@ -304,7 +322,7 @@ fn check_ranking(market: Market, person: Person, items: Set<Text>) fails Problem
 fn priority_positions(market: Market, positions: Map<Text, Size>) -> List<Size> fails Problem {
   proved require lists_positions(positions, market.people)
   claim fails == not names_everyone_once(market.priority, market.people)
-  claim if fails problem { market.has_problem(problem) and stage(problem) == 6 }
+  claim if fails problem { market.has_problem(problem) and stage(problem) == 7 }
   claim if succeeds { lists_priority(result, market) }
 
   var order = List<Size>(), seen = Set<Text>()

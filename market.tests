@@ -59,6 +59,7 @@ test message {
   :repeated_item("bay")            => "bay is listed twice among the items"
   :places_for_unknown_item("den")  => "den is given places, but isn't among the items"
   :no_places("bay")                => "bay has no places"
+  :closes_unknown_item("den")      => "den is closed, but isn't among the items"
   :repeated_person("Bo")           => "Bo is listed twice among the people"
   :holds_unknown_item("Bo", "den") => "Bo holds den, which isn't among the items"
   :two_holders("bay", "Bo", "Cy")  => "bay is held by both Bo and Cy"

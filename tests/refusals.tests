@@ -22,6 +22,10 @@ fn all_problems(market: Market) -> List<Problem> {
     if count < 1 { problems.push(:no_places(item)) }
   }
 
+  for item in market.closed {
+    if not market.items.has(item) { problems.push(:closes_unknown_item(item)) }
+  }
+
   for name in repeats(names) { problems.push(:repeated_person(name)) }
 
   for at, person in market.people {
@@ -96,7 +100,7 @@ test "as each problem is mended, the next is reported" {
 }
 
 // A place where a market can go wrong.
-type Slip = item | places | name | holding | ranking | extra_turn | lost_turn
+type Slip = item | places | closing | name | holding | ranking | extra_turn | lost_turn
 
 // Puts a name where it may not belong, or drops one. The name may or may not be in the market.
 fn add_slip(edit market: Market, slip: Slip, edit rng: random.Rng) {
@@ -108,6 +112,7 @@ fn add_slip(edit market: Market, slip: Slip, edit rng: random.Rng) {
   match slip {
     :item => market.items.insert(rng.below(market.items.size + 1), item)
     :places => market.places[item] = rng.below(5) - 1
+    :closing => market.closed.add(item)
     :name => person.name = name
     :holding => person.holds = item
     :ranking => person.ranking.insert(rng.below(person.ranking.size + 1), item)
