@@ -5,6 +5,7 @@
 // remaining holders is earliest in priority, or if it has none, at the first person in priority.
 // The people in a circle each take a place of the item that they point at and leave. An item
 // remains until its last place is taken, and this repeats until nobody is pointing.
+// Everyone passes over a closed item, except that its holders may keep their own places.
 
 pub module
 
@@ -22,6 +23,7 @@ pub type Problem = markets.Problem
 pub type Outcome = outcomes.Outcome
 pub type Circle = outcomes.Circle
 pub type Explanation = outcomes.Explanation
+pub type ClosedChoice = outcomes.ClosedChoice
 pub type Roster = outcomes.Roster
 pub type Trade = outcomes.Trade
 pub type Right = outcomes.Right

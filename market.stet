@@ -38,6 +38,17 @@ internal fn Market.count_places(self, item: Str) -> Int {
   @places.get(item) else 1
 }
 
+// A closed item stays open to its own holders, or taking part could leave them worse off.
+pub spec fn Market.is_closed_to(self, person: Person, item: Text) -> Bool {
+  @closed.has(item) and person.holds != item
+}
+
+internal fn Market.turns_away(self, person: Person, item: Str) -> Bool {
+  claim result == @is_closed_to(person, item)
+
+  @closed.has(item) and person.holds != item
+}
+
 // Whether a market says just one thing about who holds and wants what, and who comes first.
 pub spec fn Market.is_consistent(self) -> Bool {
   is_distinct(@items)

@@ -50,14 +50,41 @@ pub spec fn next_seat(seat: Int, seats: Int) -> Int {
   if seat + 1 < seats { seat + 1 } else { 0 }
 }
 
+// A choice that someone passed over, because its item is closed.
+pub data ClosedChoice {
+  // Its position in their ranking, from 0.
+  position: Size,
+  item: Text,
+}
+
 // Why a person ended up with what they did.
 pub data Explanation {
   person: Text,
   // The trade that gave them their item, or none if they got nothing.
   got: Trade?,
-  // For each item that they ranked higher, best first, the earlier trade that took its last place.
-  // It's shared by all who missed that item, so its names aren't copied for each of them.
+  // For each open item that they ranked higher, best first, the earlier trade that took its last
+  // place. It's shared by all who missed that item, so its names aren't copied for each of them.
   missed: List<Frozen<Trade>>,
+  // The closed items that they ranked higher, best first.
+  closed: List<ClosedChoice> = [],
+}
+
+// Why someone missed one choice.
+internal type Reason = closed(item: Str) | taken(trade: Frozen<Trade>)
+
+// Merges `missed` and `closed`, so that each reason is at its choice's position in the ranking.
+internal fn Explanation.reasons(self) -> List<Reason> {
+  var reasons = List<Reason>(), closed_so_far = 0
+  for position in 0..@missed.size + @closed.size {
+    if @closed.get(closed_so_far) is some(choice) and choice.position == position {
+      reasons.push(:closed(choice.item))
+      closed_so_far += 1
+    } else if @missed.get(position - closed_so_far) is some(trade) {
+      reasons.push(:taken(trade))
+    }
+  }
+
+  reasons
 }
 
 // The text is for the person to read, so it counts choices and circles from 1.
@@ -68,9 +95,14 @@ Explanation is Shown {
       none => "{@person} gets nothing."
     }
 
-    for rank, trade in @missed {
-      fate = if trade.places == 1 { "went" } else { "filled its {trade.places} places" }
-      text.add("\n  Choice {rank + 1} {fate} in circle {trade.circle + 1}: {trade}.")
+    for rank, reason in @reasons() {
+      match reason {
+        :closed(item) => text.add("\n  Choice {rank + 1} is closed: {item}.")
+        :taken(trade) => {
+          fate = if trade.places == 1 { "went" } else { "filled its {trade.places} places" }
+          text.add("\n  Choice {rank + 1} {fate} in circle {trade.circle + 1}: {trade}.")
+        }
+      }
     }
 
     text

@@ -10,7 +10,7 @@ part proofs/search
 import ./holders { Holders }
 import ./ledger { Ledger, maps_agree }
 import ./market { Market, Person, lists_priority }
-import ./outcome { Explanation, Outcome, Right, Roster, Trade, is_circle }
+import ./outcome { ClosedChoice, Explanation, Outcome, Right, Roster, Trade, is_circle }
 import ./rules {
   explains, fills_at_its_places, follows_rules, has_left, holder_trades_first, is_allowed,
   is_finished, is_first, is_first_holder, is_outcome, is_roster, is_unheld, item_of, past_is_kept,
@@ -23,9 +23,14 @@ type Search {
   path: List<Size> = [],
   // Where each person joined the path, or none if they haven't yet.
   joined_at: List<Size?>,
-  // The trades that each person has lost a choice to, best first. They point at their next choice.
-  missed: List<List<Frozen<Trade>>>,
+  // The choices that each person has missed so far. They point at their next one.
+  missed: List<Misses>,
 }
+
+// The trades that someone has lost a choice to, and their choices that are closed, each best first.
+type Misses { trades: List<Frozen<Trade>> = [], closed: List<ClosedChoice> = [] }
+
+fn Misses.count(self) -> Size { @trades.size + @closed.size }
 
 // Trades until everyone has left. Someone who joined an earlier path has left already.
 internal fn trade_all(market: Market, priority: [Size]) -> Outcome {
@@ -34,7 +39,7 @@ internal fn trade_all(market: Market, priority: [Size]) -> Outcome {
   claim is_outcome(market, result)
 
   count = market.people.size
-  var search = Search { joined_at: List.filled(count, none), missed: List.filled(count, []) }
+  var search = Search { joined_at: List.filled(count, none), missed: List.filled(count, Misses {}) }
   var holders = Holders(market, priority)
   for turn, first in priority {
     invariant holders.describes(market, search.ledger)
@@ -78,7 +83,7 @@ fn Search.into_outcome(take self, market: Market) -> Outcome {
 
   proof maps_agree(@ledger)
   prove every position, person in market.people {
-    @missed[position].size == rank(person, item_of(@ledger, person.name))
+    @missed[position].count() == rank(person, item_of(@ledger, person.name))
   }
 
   prove every name, trade in @ledger.by_person {
@@ -89,7 +94,7 @@ fn Search.into_outcome(take self, market: Market) -> Outcome {
 
   Search { ledger, missed, .. } = take self
   var holdings = Map<Text, Text>(), explanations = Map<Text, Explanation>()
-  for position, lost_to in take missed {
+  for position, misses in take missed {
     invariant every name, item in holdings { item_of(ledger, name) == item }
     invariant every name, _ in explanations { market.has_person(name) }
     invariant every person in market.people[..position] {
@@ -101,7 +106,8 @@ fn Search.into_outcome(take self, market: Market) -> Outcome {
     name = market.people[position].name
     got = ledger.by_person.get(name)?.value
     if got is some(trade) { holdings[name] = trade.item }
-    explanations[name] = Explanation { person: name, got, missed: lost_to }
+    Misses { trades, closed } = take misses
+    explanations[name] = Explanation { person: name, got, missed: trades, closed }
   }
 
   vacant = market.items.filter(item => not ledger.by_item.has(item))
@@ -157,7 +163,7 @@ fn Search.has_traded(self, market: Market, person: Size) -> Bool {
 fn Search.choice(self, market: Market, person: Size) -> Str? {
   require person < market.people.size, person < @missed.size
 
-  market.people[person].choice(@missed[person].size)
+  market.people[person].choice(@missed[person].count())
 }
 
 // Moves the person at the end of the path on to their favorite remaining item.
@@ -169,16 +175,21 @@ fn Search.skip_gone(edit self, market: Market) {
 
   proof @held_items_remain(market)
   person = @path[@path.size - 1]
-  while @choice(market, person) is some(item) and @ledger.last_place(item) is some(trade) {
+  while @choice(market, person) is some(item) {
     invariant @missed.size == market.people.size
       and has_missed(@ledger, market.people[person], @missed[person])
     invariant every other in 0..@missed.size {
       other == person or @missed[other] == (old @missed)[other]
     }
 
-    decreases market.people[person].ranking.size - @missed[person].size
+    decreases market.people[person].ranking.size - @missed[person].count()
 
-    @missed[person].push(trade)
+    edit misses = @missed[person]
+    if market.turns_away(market.people[person], item) {
+      misses.closed.push(ClosedChoice { position: misses.count(), item })
+    } else {
+      misses.trades.push(@ledger.last_place(item) else break)
+    }
   }
 }
 

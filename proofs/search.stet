@@ -40,10 +40,12 @@ spec fn Search.is_linked(self, market: Market) -> Bool {
 }
 
 // These are the trades that took a person's best choices. Once they've traded, that's all of them.
-spec fn has_missed(ledger: Ledger, person: Person, missed: [Frozen<Trade>]) -> Bool {
-  missed.size <= person.ranking.size
-    and (every place, trade in missed { ledger.filled_by(person.ranking[place]) == trade })
-    and if ledger.by_person.get(person.name) is some(own) { rank(person, own.item) == missed.size }
+spec fn has_missed(ledger: Ledger, person: Person, missed: Misses) -> Bool {
+  missed.count() <= person.ranking.size
+    and (every place, trade in missed.trades { ledger.filled_by(person.ranking[place]) == trade })
+    and if ledger.by_person.get(person.name) is some(own) {
+      rank(person, own.item) == missed.count()
+    }
 }
 
 // The person at this depth of the path points at an item that's still there.
@@ -93,7 +95,7 @@ spec fn Search.is_trade_at(self, market: Market, start: Int, depth: Int, trade: 
       is_unheld(market, @ledger, trade.item, trade.circle)
     })
     and @ledger.has_room_for(trade)
-    and rank(person, trade.item) == @missed[@path[depth]].size
+    and rank(person, trade.item) == @missed[@path[depth]].count()
     and is_allowed(market, @ledger, trade)
 }
 

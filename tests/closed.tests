@@ -1,12 +1,14 @@
 // Markets with closed items, worked out by hand.
-import circles { Market, Person, reassign }
-import ./markets { names, newcomer }
+import circles { ClosedChoice, Market, Outcome, Person, reassign }
+import ./markets { holder, names, newcomer }
 
 // The people are in order of priority.
 fn closing(closed: Str, items: Str, take people: List<Person>) -> Market {
   priority = people.map(person => person.name)
   Market { items: names(items), closed: Set.of(names(closed)), people, priority }
 }
+
+fn circles_in(outcome: Outcome) -> List<Text> { outcome.circles.map(circle => "{circle}") }
 
 fn refusal(market: Market) -> Text? {
   _ = reassign(market) catch problem { return "{problem}" }
@@ -25,4 +27,101 @@ test "a closed item's places, and rankings that list it, are still checked" {
   expect refusal(market) == "Ann ranks attic twice"
   market.places["attic"] = 0
   expect refusal(market) == "attic has no places"
+}
+
+test "choices keep their numbers" {
+  people = [newcomer("Ann", "attic corner"), newcomer("Bo", "corner attic garden")]
+  outcome = reassign(closing("attic", "attic corner garden", people))
+  expect circles_in(outcome) == ["Ann claims corner by priority", "Bo claims garden by priority"]
+  expect "{outcome.explanations["Ann"]}" == """
+    Ann claims corner by priority in circle 1.
+      Choice 1 is closed: attic.
+    """
+  expect "{outcome.explanations["Bo"]}" == """
+    Bo claims garden by priority in circle 2.
+      Choice 1 went in circle 1: Ann claims corner by priority.
+      Choice 2 is closed: attic.
+    """
+  expect outcome.explanations["Ann"].missed.is_empty()
+  expect outcome.explanations["Bo"].missed.map(trade => trade.value) == outcome.circles[0].trades
+  expect outcome.explanations["Bo"].closed == [ClosedChoice { position: 1, item: "attic" }]
+}
+
+test "every choice is closed" {
+  people = [newcomer("Ann", "attic corner")]
+  outcome = reassign(closing("attic corner", "attic corner garden", people))
+  expect outcome.circles.is_empty()
+  expect "{outcome.explanations["Ann"]}" == """
+    Ann gets nothing.
+      Choice 1 is closed: attic.
+      Choice 2 is closed: corner.
+    """
+}
+
+test "a place that's left behind in a closed item goes to nobody" {
+  people = [holder("Ann", "attic", "garden"), newcomer("Bo", "attic")]
+  outcome = reassign(Market { ..closing("attic", "attic garden", people), priority: ["Bo", "Ann"] })
+  expect circles_in(outcome) == ["Ann claims garden by priority"]
+  expect "{outcome.explanations["Bo"]}" == """
+    Bo gets nothing.
+      Choice 1 is closed: attic.
+    """
+}
+
+test "a rota with a closed shift" {
+  var market = closing("night", "early late night", [
+    holder("Ann", "early", "night late"),
+    holder("Bo", "late", "early night"),
+    newcomer("Cy", "early"),
+    newcomer("Di", "night early"),
+  ])
+
+  market.places = Map.of_pairs([("early", 2), ("night", 3)])
+  outcome = reassign(market)
+  expect circles_in(outcome)
+    == ["Ann gets late from Bo; Bo gets early from Ann", "Cy claims early by priority"]
+  expect "{outcome.explanations["Ann"]}" == """
+    Ann gets late from Bo in circle 1.
+      Choice 1 is closed: night.
+    """
+  expect "{outcome.explanations["Bo"]}" == "Bo gets early from Ann in circle 1."
+  expect "{outcome.explanations["Di"]}" == """
+    Di gets nothing.
+      Choice 1 is closed: night.
+      Choice 2 filled its 2 places in circle 2: Cy claims early by priority.
+    """
+}
+
+test "the holder of a closed item keeps it if they get nothing better" {
+  people = [
+    holder("Ann", "attic", each("garden", "garden attic", "garden attic corner")),
+    holder("Bo", "garden", "attic"),
+    newcomer("Cy", "attic"),
+  ]
+  outcome = reassign(closing("attic", "attic corner garden", people))
+  expect circles_in(outcome) == ["Bo keeps garden", "Ann keeps attic"]
+  expect "{outcome.explanations["Ann"]}" == """
+    Ann keeps attic in circle 2.
+      Choice 1 went in circle 1: Bo keeps garden.
+    """
+
+  // Ann has filled it by now, but that isn't why Cy misses it.
+  expect "{outcome.explanations["Cy"]}" == """
+    Cy gets nothing.
+      Choice 1 is closed: attic.
+    """
+}
+
+test "each holder of a closed item keeps their own place, and can't move to another closed one" {
+  var market = closing("night dusk", "early dusk night", [
+    newcomer("Ann", "night"),
+    holder("Bo", "night", "dusk"),
+    holder("Cy", "night", "early"),
+    holder("Di", "night", "night early"),
+    holder("Eve", "dusk", "night"),
+  ])
+
+  market.places["night"] = 4
+  expect circles_in(reassign(market))
+    == ["Bo keeps night", "Cy claims early by priority", "Di keeps night", "Eve keeps dusk"]
 }
