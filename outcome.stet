@@ -116,12 +116,15 @@ pub data Roster {
   people: List<Text>,
   // How many of its places nobody took.
   free: Int,
+  // If it's closed, its people are holders who stayed, and nobody may have its free places.
+  is_closed: Bool = false,
 }
 
 Roster is Shown {
   fn text(self) -> Text {
     people = if @people.is_empty() { "nobody" } else { @people.join(", ") }
-    if @free == 0 { "{@item}: {people} (full)" } else { "{@item}: {people} ({@free} free)" }
+    state = if @is_closed { "closed" } else if @free == 0 { "full" } else { "{@free} free" }
+    "{@item}: {people} ({state})"
   }
 }
 
@@ -132,7 +135,7 @@ pub data Outcome {
   circles: List<Circle>,
   // Everyone's explanation, under their name.
   explanations: Map<Text, Explanation>,
-  // The items that nobody ends up with.
+  // The open items that nobody ends up with.
   vacant: List<Text>,
   // One for each item, in the market's order.
   rosters: List<Roster>,

@@ -110,7 +110,7 @@ fn Search.into_outcome(take self, market: Market) -> Outcome {
     explanations[name] = Explanation { person: name, got, missed: trades, closed }
   }
 
-  vacant = market.items.filter(item => not ledger.by_item.has(item))
+  vacant = market.items.filter(item => not ledger.by_item.has(item) and not market.closed.has(item))
   rosters = market.items.map(item => roster_of(market, ledger, item))
   Outcome { holdings, circles: ledger.circles, explanations, vacant, rosters }
 }
@@ -120,8 +120,9 @@ fn roster_of(market: Market, ledger: Ledger, item: Str) -> Roster {
   claim is_roster(market, ledger, item, result)
 
   places = market.count_places(item)
-  trades = ledger.by_item.get(item) else return Roster { item, people: [], free: places }
-  Roster { item, people: trades.map(trade => trade.person), free: places - trades.size }
+  is_closed = market.closed.has(item)
+  trades = ledger.by_item.get(item) else return Roster { item, people: [], free: places, is_closed }
+  Roster { item, people: trades.map(trade => trade.person), free: places - trades.size, is_closed }
 }
 
 fn Search.join(edit self, person: Size) {

@@ -10,6 +10,8 @@ fn closing(closed: Str, items: Str, take people: List<Person>) -> Market {
 
 fn circles_in(outcome: Outcome) -> List<Text> { outcome.circles.map(circle => "{circle}") }
 
+fn rosters_in(outcome: Outcome) -> List<Text> { outcome.rosters.map(roster => "{roster}") }
+
 fn refusal(market: Market) -> Text? {
   _ = reassign(market) catch problem { return "{problem}" }
   none
@@ -45,6 +47,9 @@ test "choices keep their numbers" {
   expect outcome.explanations["Ann"].missed.is_empty()
   expect outcome.explanations["Bo"].missed.map(trade => trade.value) == outcome.circles[0].trades
   expect outcome.explanations["Bo"].closed == [ClosedChoice { position: 1, item: "attic" }]
+  expect rosters_in(outcome)
+    == ["attic: nobody (closed)", "corner: Ann (full)", "garden: Bo (full)"]
+  expect outcome.vacant.is_empty()
 }
 
 test "every choice is closed" {
@@ -56,6 +61,7 @@ test "every choice is closed" {
       Choice 1 is closed: attic.
       Choice 2 is closed: corner.
     """
+  expect outcome.vacant == ["garden"]
 }
 
 test "a place that's left behind in a closed item goes to nobody" {
@@ -66,6 +72,8 @@ test "a place that's left behind in a closed item goes to nobody" {
     Bo gets nothing.
       Choice 1 is closed: attic.
     """
+  expect rosters_in(outcome) == ["attic: nobody (closed)", "garden: Ann (full)"]
+  expect outcome.vacant.is_empty()
 }
 
 test "a rota with a closed shift" {
@@ -90,6 +98,9 @@ test "a rota with a closed shift" {
       Choice 1 is closed: night.
       Choice 2 filled its 2 places in circle 2: Cy claims early by priority.
     """
+  expect rosters_in(outcome)
+    == ["early: Bo, Cy (full)", "late: Ann (full)", "night: nobody (closed)"]
+  expect outcome.rosters[2].is_closed and outcome.rosters[2].free == 3
 }
 
 test "the holder of a closed item keeps it if they get nothing better" {
@@ -104,6 +115,7 @@ test "the holder of a closed item keeps it if they get nothing better" {
     Ann keeps attic in circle 2.
       Choice 1 went in circle 1: Bo keeps garden.
     """
+  expect "{outcome.rosters[0]}" == "attic: Ann (closed)" and outcome.rosters[0].free == 0
 
   // Ann has filled it by now, but that isn't why Cy misses it.
   expect "{outcome.explanations["Cy"]}" == """
@@ -122,6 +134,8 @@ test "each holder of a closed item keeps their own place, and can't move to anot
   ])
 
   market.places["night"] = 4
-  expect circles_in(reassign(market))
+  outcome = reassign(market)
+  expect circles_in(outcome)
     == ["Bo keeps night", "Cy claims early by priority", "Di keeps night", "Eve keeps dusk"]
+  expect "{outcome.rosters[2]}" == "night: Bo, Di (closed)" and outcome.rosters[2].free == 2
 }
