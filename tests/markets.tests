@@ -27,8 +27,8 @@ pub fn without_one(places: [Text], item: Text) -> List<Text> {
 
 // Returns a market of up to `limit` people and as many items. Some are newcomers, some items are
 // vacant, and about half of the rankings are cut short. With `most_places` above 1, there are fewer
-// items, so that they still fill up.
-pub fn random_market(seed: u64, limit: Size, most_places: Size) -> Market {
+// items, so that they still fill up. With `closes`, about a third of the items are closed.
+pub fn random_market(seed: u64, limit: Size, most_places: Size, closes: Bool = false) -> Market {
   var rng = random.new(seed)
   items = numbered("item", rng.below(1 + if most_places > 1 { limit.ceil_div(2) } else { limit }))
   var places = Map<Text, Int>()
@@ -53,7 +53,12 @@ pub fn random_market(seed: u64, limit: Size, most_places: Size) -> Market {
   }
 
   rng.shuffle(edit priority)
-  Market { items, places, people, priority }
+  var closed = Set<Text>()
+  for item in reverse items {
+    if closes and rng.below(3) == 0 { closed.add(item) }
+  }
+
+  Market { items, places, closed, people, priority }
 }
 
 // Returns every ranking of some or all of the items.
@@ -70,7 +75,25 @@ expect all_rankings(["a", "b", "c"]).size == 16
 
 pub fn each_small_market<E>(visit: fn(Market) fails E) fails E {
   each_market_of_three(visit)
-  each_rota_of_four(visit)
+  each_rota(4, visit)
+}
+
+// The markets of three people, with each way to close one or more of their items.
+pub fn each_small_market_with_closing<E>(visit: fn(Market) fails E) fails E {
+  each_market_of_three(market => each_closing(market, visit))
+  each_rota(3, market => each_closing(market, visit))
+}
+
+fn each_closing<E>(market: Market, visit: fn(Market) fails E) fails E {
+  var closing = copy market
+  for subset in 1..2.pow(market.items.size) {
+    closing.closed.clear()
+    for n, item in market.items {
+      if (subset >> n) % 2 == 1 { closing.closed.add(item) }
+    }
+
+    visit(closing)
+  }
 }
 
 // Calls `visit` with every market of three people and three one-place items, up to their names.
@@ -91,14 +114,14 @@ fn each_market_of_three<E>(visit: fn(Market) fails E) fails E {
   }
 }
 
-// The same for four people and two items, one with two or three places and the other with no more.
-fn each_rota_of_four<E>(visit: fn(Market) fails E) fails E {
+// The same for `count` people and two items, one with two or three places and the other no more.
+fn each_rota<E>(count: Size, visit: fn(Market) fails E) fails E {
   items = numbered("item", 2)
-  priority = numbered("person", 4)
+  priority = numbered("person", count)
   rankings = all_rankings(items)
-  for holdings in 0..3.pow(4) {
-    for choices in 0..rankings.size.pow(4) {
-      people = List.filled_by(4, n => Person {
+  for holdings in 0..3.pow(count) {
+    for choices in 0..rankings.size.pow(count) {
+      people = List.filled_by(count, n => Person {
         name: priority[n],
         holds: items.get(holdings / 3.pow(n) % 3),
         ranking: rankings[choices / rankings.size.pow(n) % rankings.size],
@@ -106,7 +129,7 @@ fn each_rota_of_four<E>(visit: fn(Market) fails E) fails E {
 
       for (first, second) in [(2, 1), (2, 2), (3, 1), (3, 2), (3, 3)] {
         places = Map.of_pairs([(items[0], first), (items[1], second)])
-        if places.all((item, count) => people.count(person => person.holds == item) <= count) {
+        if places.all((item, room) => people.count(person => person.holds == item) <= room) {
           visit(Market { items, places, people, priority })
         }
       }

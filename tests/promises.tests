@@ -1,7 +1,8 @@
 // Tries the spec's four promises by brute force, without looking at how circles are found.
-import circles { Market, Person, reassign }
+import circles { ClosedChoice, Market, Person, reassign }
 import ./markets {
-  all_places, all_rankings, each_small_market, places_of, random_market, without_one,
+  all_places, all_rankings, each_small_market, each_small_market_with_closing, places_of,
+  random_market, without_one,
 }
 
 // Returns what a person would accept, best first. Having nothing comes last, as none.
@@ -23,33 +24,47 @@ fn expect_no_loss_or_crowding(market: Market) {
 
   for person in market.people {
     expect rank(person, holdings.get(person.name)) <= rank(person, person.holds)
+    if holdings.get(person.name) is some(item) and market.closed.has(item) {
+      expect person.holds == item
+    }
   }
 }
 
-test "nobody is worse off, and no item has more holders than places" (seed: u64) {
-  expect_no_loss_or_crowding(random_market(seed, 30, most_places: each(1, 3)))
+test "nobody is worse off or moves into a closed item, and no item is overfull" (seed: u64) {
+  expect_no_loss_or_crowding(
+    random_market(seed, 30, most_places: each(1, 3), closes: each(false, true))
+  )
 }
 
 // Counts the ways to share out the items that leave none of these people worse off. An item is in
-// `items` once for each place that it has left.
-fn ways_to_hurt_nobody(people: [Person], items: [Text], holdings: Map<Text, Text>) -> Int {
+// `items` once for each place that it has left. Moving into a closed item doesn't count.
+fn ways_to_hurt_nobody(
+  people: [Person],
+  items: [Text],
+  closed: Set<Text>,
+  holdings: Map<Text, Text>,
+) -> Int {
   person = people.first() else return 1
   var ways = 0
   for choice in acceptable(person).first_items(rank(person, holdings.get(person.name)) + 1) {
     if choice is some(item) and not items.has(item) { continue }
+    if choice is some(item) and closed.has(item) and choice != person.holds { continue }
     left = if choice is some(item) { without_one(items, item) } else { copy items }
-    ways += ways_to_hurt_nobody(people[1..], left, holdings)
+    ways += ways_to_hurt_nobody(people[1..], left, closed, holdings)
   }
 
   ways
 }
 
 fn expect_no_further_trade(market: Market) {
-  expect ways_to_hurt_nobody(market.people, all_places(market), reassign(market).holdings) == 1
+  holdings = reassign(market).holdings
+  expect ways_to_hurt_nobody(market.people, all_places(market), market.closed, holdings) == 1
 }
 
 test "any other holdings would hurt someone" (seed: u64) {
-  expect_no_further_trade(random_market(seed, 8, most_places: each(1, 3)))
+  expect_no_further_trade(
+    random_market(seed, 8, most_places: each(1, 3), closes: each(false, true))
+  )
 }
 
 test "the three promises about one outcome hold in every small market" {
@@ -59,8 +74,16 @@ test "the three promises about one outcome hold in every small market" {
   })
 }
 
+test "they hold in every small market with closed items too" {
+  set_time_limit(120s)
+  each_small_market_with_closing(market => {
+    expect_no_loss_or_crowding(market)
+    expect_no_further_trade(market)
+  })
+}
+
 test "no other ranking would earn anyone a better item" (seed: u64) {
-  market = random_market(seed, 5, most_places: each(1, 3))
+  market = random_market(seed, 5, most_places: each(1, 3), closes: each(false, true))
   honest = reassign(market).holdings
   for position, person in market.people {
     var misreported = copy market
@@ -96,7 +119,7 @@ fn expect_no_group_gains(
 }
 
 test "people who misreport together change nothing, unless one of them loses" (seed: u64) {
-  market = random_market(seed, 3, most_places: each(1, 3))
+  market = random_market(seed, 3, most_places: each(1, 3), closes: each(false, true))
   var misreported = copy market
   expect_no_group_gains(market, reassign(market).holdings, edit misreported, 0)
 }
@@ -118,16 +141,25 @@ test "someone who takes a loss can help a friend" {
   expect reassign(market).holdings == Map.of_pairs([("Ann", "garden"), ("Cy", "attic")])
 }
 
-test "every missed choice is explained by the earlier trade that took its last place" (seed: u64) {
-  market = random_market(seed, 20, most_places: each(1, 3))
+test "every missed choice is closed, or lost its last place to an earlier trade" (seed: u64) {
+  market = random_market(seed, 20, most_places: each(1, 3), closes: each(false, true))
   outcome = reassign(market)
   expect outcome.explanations.keys() == market.people.map(person => person.name)
   for person in market.people {
     explanation = outcome.explanations[person.name]
     item = outcome.holdings.get(person.name)
     expect explanation.person == person.name and explanation.got?.item == item
-    expect explanation.missed.map(trade => some(trade.item))
-      == acceptable(person)[..rank(person, item)]
+
+    var open = List<Text>(), closed = List<ClosedChoice>()
+    for position, better in person.ranking[..rank(person, item)] {
+      if market.closed.has(better) {
+        closed.push(ClosedChoice { position, item: better })
+      } else {
+        open.push(better)
+      }
+    }
+
+    expect explanation.missed.map(trade => trade.item) == open and explanation.closed == closed
 
     for trade in explanation.missed {
       expect outcome.circles[trade.circle].trades.has(trade)

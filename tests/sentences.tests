@@ -13,7 +13,7 @@ fn last_trade(outcome: Outcome, matches: fn(Trade) -> Bool) -> (Trade, Int) {
 }
 
 test "an explanation says what was got, and where each better choice went" (seed: u64) {
-  market = random_market(seed, 60, most_places: each(1, 3))
+  market = random_market(seed, 60, most_places: each(1, 3), closes: each(false, true))
   outcome = reassign(market)
   for person in market.people {
     got = outcome.holdings.get(person.name)
@@ -26,6 +26,11 @@ test "an explanation says what was got, and where each better choice went" (seed
 
     for place, item in person.ranking {
       if got == item { break }
+      if market.closed.has(item) {
+        lines.push("  Choice {place + 1} is closed: {item}.")
+        continue
+      }
+
       (trade, circle) = last_trade(outcome, each => each.item == item)
       lines.push(match places_of(market, item) {
         1 => "  Choice {place + 1} went in circle {circle}: {trade}."
