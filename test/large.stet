@@ -14,6 +14,8 @@ type Shape =
   | all_want_one_item
   | two_shifts_swap
   | one_holder_too_many
+  | half_are_closed
+  | all_hold_a_closed_item
 
 data WrongOutcome { shape: Shape }
 
@@ -61,6 +63,20 @@ fn Shape.market(self, size: Size) -> Market {
     :two_shifts_swap =>
       with_places(size / 2, market_of(size, n => (item(n % 2), [item(1 - n % 2)])))
     :one_holder_too_many => with_places(size - 1, market_of(size, _ => (item(0), [item(1)])))
+    // Each explanation has closed choices between its trades.
+    :half_are_closed => {
+      rivals = size.isqrt()
+      var market = market_of(rivals, n => (item(n), List.filled_by(rivals, item)))
+      market.closed = Set.of(List.filled_by(rivals / 2, n => item(2 * n)))
+      market
+    }
+    // Half of them get out, and the rest stay.
+    :all_hold_a_closed_item => {
+      var market = with_places(size, market_of(size, _ => (item(0), [item(1)])))
+      market.places[item(1)] = size / 2
+      market.closed.add(item(0))
+      market
+    }
   }
 }
 
@@ -89,6 +105,13 @@ fn ends_rightly(shape: Shape, size: Size) -> Bool {
     :all_want_one_item => outcome.rosters[0].people.size == size / 2
       and outcome.explanations.values().sum(each => each.missed.size) == size / 2
     :two_shifts_swap => outcome.circles.size == size / 2 and outcome.holdings["person 0"] == item(1)
+    :half_are_closed => {
+      rivals = size.isqrt()
+      last = outcome.explanations["person {rivals - 1}"]
+      last.closed.size == rivals / 2 and "{last}".lines().size == rivals
+    }
+    :all_hold_a_closed_item =>
+      outcome.rosters[0].people.size == size / 2 and outcome.holdings["person 0"] == item(1)
     :refused_at_the_end | :one_holder_too_many => false
   }
 }
@@ -103,6 +126,10 @@ fn lengthen(edit market: Market, name: Str, padding: Str) -> Int {
     added += pad_if_same(edit padded, name, padding)
     (padded, places)
   }))
+
+  var closed = market.closed.keys()
+  for edit each in closed { added += pad_if_same(edit each, name, padding) }
+  market.closed = Set.of(closed)
 
   for edit person in market.people {
     added += pad_if_same(edit person.name, name, padding)
@@ -140,7 +167,7 @@ pub fn free_after_two(places: Int) -> Int {
 fn main() {
   for shape in Shape.all {
     start = Clock.monotonic()
-    size = if shape is :full_rankings { 1_000_000 } else { 300_000 }
+    size = if shape is :full_rankings | :half_are_closed { 1_000_000 } else { 300_000 }
     if not ends_rightly(shape, size) { fail WrongOutcome { shape } }
     Console.print("{shape.name}: {Clock.monotonic() - start}")
   }
