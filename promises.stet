@@ -7,10 +7,10 @@ part proofs/promises, proofs/honesty
 import ./circles { Market, Outcome, Person, Roster, reassign }
 import ./ledger { Ledger, maps_agree, offerer_trades_too, offers_once }
 import ./market { is_distinct }
-import ./outcome { Trade, is_circle, next_seat }
+import ./outcome { Trade, covers_choices, is_circle, next_seat }
 import ./rules {
   fills_at_its_places, follows_rules, has_left, has_traded, holder_trades_first, is_allowed,
-  is_favorite, is_finished, is_first, is_outcome, is_unheld, item_of, rank, reports, turn,
+  is_favorite, is_finished, is_first, is_gone, is_outcome, is_unheld, item_of, rank, reports, turn,
   was_taken, winners, winners_hold_it,
 }
 
@@ -44,6 +44,31 @@ pub proof fn every_move_was_asked_for(market: Market, person: Person) {
   }
 
   nobody_is_worse_off(market, person)
+}
+
+pub proof fn nobody_moves_into_a_closed_item(market: Market) {
+  claim if reassign(market) returns outcome { respects_closing(market, outcome.holdings) }
+
+  if reassign(market) returns outcome {
+    prove every ledger: Ledger {
+      if is_run(market, ledger, outcome) { respects_closing(market, outcome.holdings) }
+    } by {
+      prove every _, trade in ledger.by_person { is_allowed(market, ledger, trade) }
+    }
+  }
+}
+
+// Whoever stays in a closed item keeps their own place, so none of its places changes hands.
+pub proof fn no_closed_item_is_traded(market: Market) {
+  claim if reassign(market) returns outcome { only_keeps_closed_items(market, outcome) }
+
+  if reassign(market) returns outcome {
+    prove every ledger: Ledger {
+      if is_run(market, ledger, outcome) { only_keeps_closed_items(market, outcome) }
+    } by {
+      run_only_keeps_closed_items(market, ledger, outcome)
+    }
+  }
 }
 
 pub proof fn no_item_has_too_many_holders(market: Market) {
@@ -90,9 +115,10 @@ pub proof fn every_roster_is_right(market: Market, position: Size) {
   }
 }
 
-// Any other way to share out the items that helps someone also hurts someone.
+// Any other way to share out the items that helps someone also hurts someone, unless it moves
+// someone into a closed item.
 pub proof fn no_further_trade_helps(market: Market, other: Map<Text, Text>) {
-  require is_allocation(market, other)
+  require is_allocation(market, other) and respects_closing(market, other)
   claim if reassign(market) returns outcome {
     if helps_someone(market, outcome.holdings, other) {
       helps_someone(market, other, outcome.holdings)
@@ -149,20 +175,32 @@ pub proof fn misreporting_together_never_pays(market: Market, misreported: Marke
 
 pub proof fn every_miss_is_explained(market: Market, person: Person) {
   require market.people.has(person)
-  claim if reassign(market) returns outcome { is_explained(outcome, person) }
+  claim if reassign(market) returns outcome { is_explained(market, outcome, person) }
 
   if reassign(market) returns outcome {
     prove every ledger: Ledger {
-      if is_run(market, ledger, outcome) { is_explained(outcome, person) }
+      if is_run(market, ledger, outcome) { is_explained(market, outcome, person) }
     } by {
       run_explains(market, ledger, outcome, person)
     }
   }
 }
 
-// Nobody misses an item that ends with a free place.
-pub proof fn every_missed_item_is_full(market: Market, person: Person, item: Text) {
+// An explanation prints a line for each of its `reasons`, and numbers them in order.
+pub proof fn every_miss_keeps_its_number(market: Market, person: Person) {
   require market.people.has(person)
+  claim if reassign(market) returns outcome {
+    outcome.explanations.get(person.name) is some(explanation)
+      and explanation.reasons().size == rank(person, outcome.holdings.get(person.name))
+      and explanation.are_reasons(explanation.reasons(), person.ranking, market.closed)
+  }
+
+  every_miss_is_explained(market, person)
+}
+
+// Nobody misses an open item that ends with a free place.
+pub proof fn every_missed_item_is_full(market: Market, person: Person, item: Text) {
+  require market.people.has(person) and not market.closed.has(item)
   claim if reassign(market) returns outcome
       and rank(person, item) < rank(person, outcome.holdings.get(person.name)) {
     holders_of(outcome.holdings, item).size == market.places_of(item)
@@ -181,7 +219,8 @@ pub proof fn every_missed_item_is_full(market: Market, person: Person, item: Tex
   }
 }
 
-// Whether a roster names just an item's holders, once each, and its other places are free.
+// Whether a roster names just an item's holders, once each, its other places are free, and it
+// says whether the item is closed.
 pub spec fn is_right_roster(market: Market, outcome: Outcome, item: Text, roster: Roster) -> Bool {
   roster.item == item
     and is_distinct(roster.people)
@@ -190,19 +229,21 @@ pub spec fn is_right_roster(market: Market, outcome: Outcome, item: Text, roster
     })
     and roster.free >= 0
     and roster.people.size + roster.free == market.places_of(item)
+    and roster.is_closed == market.closed.has(item)
 }
 
-// Whether a person's explanation names what they got, and for each item that they ranked higher, a
-// trade that gave it to someone else in an earlier circle, and was the last to give it to anyone.
-pub spec fn is_explained(outcome: Outcome, person: Person) -> Bool {
+// Whether a person's explanation names what they got, and each closed item that they ranked higher.
+// For each open one, it has a trade that gave it to someone else in an earlier circle, and was the
+// last to give it to anyone.
+pub spec fn is_explained(market: Market, outcome: Outcome, person: Person) -> Bool {
   explanation = outcome.explanations.get(person.name) else return false
   got = outcome.holdings.get(person.name)
   explanation.got?.item == got
     and (if explanation.got is some(own) { own.person == person.name and took_place(outcome, own) })
-    and explanation.missed.size == rank(person, got)
-    and every place, trade in explanation.missed {
-      person.ranking.get(place) == trade.item
-        and took_place(outcome, trade)
+    and explanation.missed.size + explanation.closed.size == rank(person, got)
+    and covers_choices(person.ranking, market.closed, explanation.missed, explanation.closed)
+    and every trade in explanation.missed {
+      took_place(outcome, trade)
         and is_last_for_its_item(outcome, trade)
         and trade.person != person.name
         and if explanation.got is some(own) { trade.circle < own.circle }
@@ -234,6 +275,7 @@ pub spec fn differs_in_one_ranking(market: Market, other: Market, position: Int)
 pub spec fn differs_only_in_rankings(market: Market, other: Market) -> Bool {
   other.items == market.items
     and (every item: Text { other.places_of(item) == market.places_of(item) })
+    and (every item: Text { other.closed.has(item) == market.closed.has(item) })
     and other.priority == market.priority
     and other.people.size == market.people.size
     and every position, person in market.people {
@@ -262,6 +304,24 @@ pub spec fn is_allocation(market: Market, holdings: Map<Text, Text>) -> Bool {
     market.items.has(item)
       and market.priority.has(name)
       and holders_of(holdings, item).size <= market.places_of(item)
+  }
+}
+
+// Whether everyone whom these holdings put in a closed item held it already.
+pub spec fn respects_closing(market: Market, holdings: Map<Text, Text>) -> Bool {
+  every person in market.people {
+    if holdings.get(person.name) is some(item) and market.closed.has(item) { person.holds == item }
+  }
+}
+
+// Whether each trade for a closed item is its holder's with themselves.
+pub spec fn only_keeps_closed_items(market: Market, outcome: Outcome) -> Bool {
+  every circle in outcome.circles {
+    every trade in circle.trades {
+      if market.closed.has(trade.item) {
+        trade.offered_by == trade.person and trade.right is :holder
+      }
+    }
   }
 }
 

@@ -8,6 +8,7 @@ part proofs/rules
 import ./circles { Explanation, Market, Outcome, Person, Roster, Trade }
 import ./ledger { Ledger, maps_agree, offerer_trades_too }
 import ./market { count_holders, has_sound_holdings, is_distinct }
+import ./outcome { covers_choices }
 
 // How much a person wants an item, or to have none. Lower is better. After their ranking comes what
 // they brought, then having nothing, and then any item that they didn't list.
@@ -31,7 +32,9 @@ internal spec fn reports(market: Market, ledger: Ledger, outcome: Outcome) -> Bo
 
   outcome.circles == ledger.circles
     and (every name: Text { outcome.holdings.get(name) == item_of(ledger, name) })
-    and outcome.vacant == market.items.filter(item => not ledger.by_item.has(item))
+    and outcome.vacant == market.items.filter(item => {
+      not ledger.by_item.has(item) and not market.closed.has(item)
+    })
     and outcome.rosters.size == market.items.size
     and (every position, item in market.items {
       is_roster(market, ledger, item, outcome.rosters[position])
@@ -39,7 +42,7 @@ internal spec fn reports(market: Market, ledger: Ledger, outcome: Outcome) -> Bo
     and (every name, _ in outcome.explanations { market.has_person(name) })
     and every person in market.people {
       outcome.explanations.get(person.name) is some(explanation)
-        and explains(ledger, person, explanation)
+        and explains(market, ledger, person, explanation)
     }
 }
 
@@ -49,20 +52,25 @@ internal spec fn is_roster(market: Market, ledger: Ledger, item: Text, roster: R
   roster.item == item
     and roster.people == winners(ledger, item)
     and roster.free == market.places_of(item) - roster.people.size
+    and roster.is_closed == market.closed.has(item)
 }
 
 internal spec fn winners(ledger: Ledger, item: Text) -> [Text] {
   ledger.takers(item).map(trade => trade.person)
 }
 
-internal spec fn explains(ledger: Ledger, person: Person, explanation: Explanation) -> Bool {
+internal spec fn explains(
+  market: Market,
+  ledger: Ledger,
+  person: Person,
+  explanation: Explanation,
+) -> Bool {
   explanation.person == person.name
     and explanation.got == ledger.by_person.get(person.name)
-    and explanation.missed.size == rank(person, item_of(ledger, person.name))
-    and explanation.missed.size <= person.ranking.size
-    and every place, trade in explanation.missed {
-      ledger.filled_by(person.ranking[place]) == trade
-    }
+    and explanation.missed.size + explanation.closed.size
+      == rank(person, item_of(ledger, person.name))
+    and covers_choices(person.ranking, market.closed, explanation.missed, explanation.closed)
+    and every trade in explanation.missed { ledger.filled_by(trade.item) == trade }
 }
 
 // Whether the circles so far are ones that the rules allow. It doesn't say which of several circles
@@ -73,24 +81,27 @@ internal spec fn follows_rules(market: Market, ledger: Ledger) -> Bool {
 
 // Whether nobody is left pointing at anything.
 internal spec fn is_finished(market: Market, ledger: Ledger) -> Bool {
-  every person in market.people { has_left(ledger, person, ledger.circles.size) }
+  every person in market.people { has_left(market, ledger, person, ledger.circles.size) }
 }
 
 internal spec fn is_allowed(market: Market, ledger: Ledger, trade: Trade) -> Bool {
   opaque
 
   (any person in market.people {
-    person.name == trade.person and is_favorite(ledger, person, trade)
+    person.name == trade.person and is_favorite(market, ledger, person, trade)
   })
     and trade.places == market.places_of(trade.item)
     and is_rightly_offered(market, ledger, trade)
 }
 
 // Each person points at their favorite remaining item.
-internal spec fn is_favorite(ledger: Ledger, person: Person, trade: Trade) -> Bool {
+internal spec fn is_favorite(market: Market, ledger: Ledger, person: Person, trade: Trade) -> Bool {
   place = rank(person, trade.item)
   place <= person.ranking.size
-    and every better in 0..place { was_taken(ledger, person.ranking[better], trade.circle) }
+    and not market.is_closed_to(person, trade.item)
+    and every better in 0..place {
+      is_gone(market, ledger, person, person.ranking[better], trade.circle)
+    }
 }
 
 // Each item points at its first remaining holder, or else at the first person in priority.
@@ -129,7 +140,7 @@ internal spec fn is_unheld(market: Market, ledger: Ledger, item: Text, circle: I
 
 internal spec fn is_first(market: Market, ledger: Ledger, name: Text, circle: Int) -> Bool {
   every person in market.people {
-    if turn(market, person.name) < turn(market, name) { has_left(ledger, person, circle) }
+    if turn(market, person.name) < turn(market, name) { has_left(market, ledger, person, circle) }
   }
 }
 
@@ -138,13 +149,24 @@ internal spec fn turn(market: Market, name: Text) -> Int {
 }
 
 // A newcomer also leaves once all that they'd accept is gone.
-internal spec fn has_left(ledger: Ledger, person: Person, circle: Int) -> Bool {
+internal spec fn has_left(market: Market, ledger: Ledger, person: Person, circle: Int) -> Bool {
   has_traded(ledger, person.name, circle)
-    or (person.holds is none and every item in person.ranking { was_taken(ledger, item, circle) })
+    or (person.holds is none
+      and every item in person.ranking { is_gone(market, ledger, person, item, circle) })
 }
 
 internal spec fn has_traded(ledger: Ledger, name: Text, circle: Int) -> Bool {
   ledger.by_person.get(name) is some(trade) and trade.circle < circle
+}
+
+internal spec fn is_gone(
+  market: Market,
+  ledger: Ledger,
+  person: Person,
+  item: Text,
+  circle: Int,
+) -> Bool {
+  market.is_closed_to(person, item) or was_taken(ledger, item, circle)
 }
 
 internal spec fn was_taken(ledger: Ledger, item: Text, circle: Int) -> Bool {

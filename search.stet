@@ -10,11 +10,13 @@ part proofs/search
 import ./holders { Holders }
 import ./ledger { Ledger, maps_agree }
 import ./market { Market, Person, lists_priority }
-import ./outcome { ClosedChoice, Explanation, Outcome, Right, Roster, Trade, is_circle }
+import ./outcome {
+  ClosedChoice, Explanation, Outcome, Right, Roster, Trade, covers_choices, is_circle,
+}
 import ./rules {
   explains, fills_at_its_places, follows_rules, has_left, holder_trades_first, is_allowed,
-  is_finished, is_first, is_first_holder, is_outcome, is_roster, is_unheld, item_of, past_is_kept,
-  rank, reports,
+  is_finished, is_first, is_first_holder, is_gone, is_outcome, is_roster, is_unheld, item_of,
+  past_is_kept, rank, reports,
 }
 
 // A person is a position in the market's `people`.
@@ -100,7 +102,7 @@ fn Search.into_outcome(take self, market: Market) -> Outcome {
     invariant every person in market.people[..position] {
       holdings.get(person.name) == item_of(ledger, person.name)
         and explanations.get(person.name) is some(explanation)
-        and explains(ledger, person, explanation)
+        and explains(market, ledger, person, explanation)
     }
 
     name = market.people[position].name
@@ -178,7 +180,7 @@ fn Search.skip_gone(edit self, market: Market) {
   person = @path[@path.size - 1]
   while @choice(market, person) is some(item) {
     invariant @missed.size == market.people.size
-      and has_missed(@ledger, market.people[person], @missed[person])
+      and has_missed(market, @ledger, market.people[person], @missed[person])
     invariant every other in 0..@missed.size {
       other == person or @missed[other] == (old @missed)[other]
     }

@@ -42,7 +42,7 @@ spec fn Runs.has_reached(self, circle: Int) -> Bool {
 // Whether someone is still in the other run's market, just before its circle `time`.
 spec fn Runs.is_present(self, name: Text, time: Int) -> Bool {
   every person in @misreported.people {
-    if person.name == name { not has_left(@lied, person, time) }
+    if person.name == name { not has_left(@misreported, @lied, person, time) }
   }
 }
 
@@ -139,7 +139,7 @@ spec fn Runs.member(self, circle: Int, trade: Trade) -> Int {
   require @has_reached(circle) and @real.has(trade) and trade.circle == circle
   claim 0 <= result < @market.people.size
   claim @market.people[result].name == trade.person
-  claim is_favorite(@real, @market.people[result], trade)
+  claim is_favorite(@market, @real, @market.people[result], trade)
   claim @misreported.people[result] == @market.people[result]
     or item_of(@lied, trade.person) == trade.item
   claim rank(@misreported.people[result], trade.item) <= @misreported.people[result].ranking.size
@@ -173,7 +173,7 @@ proof fn Runs.gets_no_better(self, circle: Int, position: Int, trade: Trade) {
 proof fn Runs.gains_no_trade(self, circle: Int, position: Int, again: Trade) {
   require @has_reached(circle) and @lied.has(again) and 0 <= position < @market.people.size
   require @market.people[position].name == again.person
-    and has_left(@real, @market.people[position], circle)
+    and has_left(@market, @real, @market.people[position], circle)
   claim has_traded(@real, again.person, circle)
 
   person = @market.people[position]
@@ -205,7 +205,7 @@ proof fn Runs.same_winner(self, circle: Int, again: Trade) {
 proof fn Runs.offers_as_before(self, circle: Int, position: Int, offer: Trade) {
   require @has_reached(circle) and @lied.has(offer) and 0 <= position < @market.people.size
   require @market.people[position].name == offer.offered_by
-    and has_left(@real, @market.people[position], circle)
+    and has_left(@market, @real, @market.people[position], circle)
   claim has_traded(@real, offer.person, circle)
 
   maps_agree(@real)
@@ -244,9 +244,12 @@ proof fn Runs.same_offerer(self, circle: Int, trade: Trade, again: Trade) {
   one = position_of(@market, trade.offered_by)
   other = position_of(@misreported, again.offered_by)
   prove one < @market.people.size and other < @market.people.size
-  if has_left(@real, @market.people[other], circle) { @offers_as_before(circle, other, again) }
-  prove not has_left(@real, @market.people[other], circle)
-  prove not has_left(@lied, @misreported.people[one], again.circle)
+  if has_left(@market, @real, @market.people[other], circle) {
+    @offers_as_before(circle, other, again)
+  }
+
+  prove not has_left(@market, @real, @market.people[other], circle)
+  prove not has_left(@misreported, @lied, @misreported.people[one], again.circle)
 
   // Each was there when the item pointed at the other, so neither comes first.
   prove again.right == trade.right

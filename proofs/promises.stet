@@ -14,16 +14,18 @@ spec fn circle_of(ledger: Ledger, name: Text) -> Int {
   ledger.by_person.get(name)?.circle else ledger.circles.size
 }
 
-// A person gets something that they'd accept, and all that's better had gone to an earlier circle.
+// A person gets something that they'd accept, and all that's better is closed or had gone to
+// an earlier circle.
 proof fn gets_best_remaining(market: Market, ledger: Ledger, person: Person) {
   require is_complete(market, ledger) and market.people.has(person)
 
   spec place = rank(person, item_of(ledger, person.name))
   claim place <= person.ranking.size and place <= rank(person, person.holds)
   claim every better in 0..place {
-    ledger.filled_by(person.ranking[better]) is some(trade)
-      and trade.circle < circle_of(ledger, person.name)
+    is_gone(market, ledger, person, person.ranking[better], circle_of(ledger, person.name))
   }
+
+  claim if item_of(ledger, person.name) is some(item) { not market.is_closed_to(person, item) }
 
   holder_trades_first(market, ledger, person)
 }
@@ -40,6 +42,40 @@ proof fn run_allocates(market: Market, ledger: Ledger, outcome: Outcome) {
     prove is_allowed(market, ledger, trade)
     fills_at_its_places(market, ledger, trade.item)
     run_counts_holders(market, ledger, outcome, trade.item)
+  }
+}
+
+proof fn run_only_keeps_closed_items(market: Market, ledger: Ledger, outcome: Outcome) {
+  require is_run(market, ledger, outcome)
+  claim only_keeps_closed_items(market, outcome)
+
+  maps_agree(ledger)
+  prove every _, trade in ledger.by_person {
+    if market.closed.has(trade.item) { trade.offered_by == trade.person and trade.right is :holder }
+  } by {
+    keeps_own_place(market, ledger, trade)
+  }
+}
+
+// Someone in the circle points at the closed item's holder. If that's through the item, it's the
+// holder themselves. If it's by priority, the holder is first, so the item points at them too.
+proof fn keeps_own_place(market: Market, ledger: Ledger, trade: Trade) {
+  require is_complete(market, ledger) and ledger.has(trade) and market.closed.has(trade.item)
+  claim trade.offered_by == trade.person and trade.right is :holder
+
+  maps_agree(ledger)
+  offers_once(ledger, trade)
+  offerer_trades_too(ledger, trade)
+  prove is_allowed(market, ledger, trade)
+  prove trade.right is :holder
+  prove every _, offer in ledger.by_person {
+    if offer.offered_by == trade.person and offer.circle == trade.circle {
+      trade.offered_by == trade.person
+    }
+  } by {
+    prove is_allowed(market, ledger, offer)
+    prove ledger.has_in_order(trade.item)
+    if offer.right is :holder { prove offer.item == trade.item }
   }
 }
 
@@ -79,7 +115,7 @@ proof fn run_is_efficient(
   other: Map<Text, Text>,
 ) {
   require is_run(market, ledger, outcome) and is_allocation(market, other)
-  require not helps_someone(market, other, outcome.holdings)
+  require respects_closing(market, other) and not helps_someone(market, other, outcome.holdings)
   claim not helps_someone(market, outcome.holdings, other)
 
   prove every person in market.people {
@@ -93,6 +129,7 @@ proof fn run_is_efficient(
 // circles, who by the same argument have to keep it.
 proof fn keeps_same_item(market: Market, ledger: Ledger, other: Map<Text, Text>, person: Person) {
   require is_complete(market, ledger) and is_allocation(market, other) and market.people.has(person)
+  require respects_closing(market, other)
   require every each in market.people {
     rank(each, other.get(each.name)) <= rank(each, item_of(ledger, each.name))
   }
@@ -119,7 +156,7 @@ proof fn keeps_same_item(market: Market, ledger: Ledger, other: Map<Text, Text>,
 
 proof fn run_explains(market: Market, ledger: Ledger, outcome: Outcome, person: Person) {
   require is_run(market, ledger, outcome) and market.people.has(person)
-  claim is_explained(outcome, person)
+  claim is_explained(market, outcome, person)
 
   maps_agree(ledger)
   gets_best_remaining(market, ledger, person)

@@ -82,7 +82,9 @@ internal proof fn past_is_kept(market: Market, before: Ledger, after: Ledger, tr
   require every trade in trades { is_allowed(market, before, trade) }
   claim follows_rules(market, after)
   claim every person in market.people {
-    if has_left(before, person, before.circles.size) { has_left(after, person, after.circles.size) }
+    if has_left(market, before, person, before.circles.size) {
+      has_left(market, after, person, after.circles.size)
+    }
   }
 
   prove every _, trade in after.by_person { is_allowed(market, after, trade) } by {

@@ -8,7 +8,9 @@ spec fn Search.is_sound(self, market: Market) -> Bool {
     and follows_rules(market, @ledger)
     and @tracks_everyone(market)
     and @is_linked(market)
-    and (every position, person in market.people { has_missed(@ledger, person, @missed[position]) })
+    and (every position, person in market.people {
+      has_missed(market, @ledger, person, @missed[position])
+    })
     and if @path.first() is some(first) {
       is_first(market, @ledger, market.people[first].name, @ledger.circles.size)
     }
@@ -35,14 +37,19 @@ spec fn Search.tracks_everyone(self, market: Market) -> Bool {
 spec fn Search.is_linked(self, market: Market) -> Bool {
   every depth in 1..@path.size {
     @choice(market, @path[depth - 1]) is some(item)
+      and not market.is_closed_to(market.people[@path[depth - 1]], item)
       and is_first_holder(market, @ledger, market.people[@path[depth]], item, @ledger.circles.size)
   }
 }
 
-// These are the trades that took a person's best choices. Once they've traded, that's all of them.
-spec fn has_missed(ledger: Ledger, person: Person, missed: Misses) -> Bool {
+// These are a person's best choices, and why each is gone. Once they've traded, that's all of them.
+spec fn has_missed(market: Market, ledger: Ledger, person: Person, missed: Misses) -> Bool {
   missed.count() <= person.ranking.size
-    and (every place, trade in missed.trades { ledger.filled_by(person.ranking[place]) == trade })
+    and covers_choices(person.ranking, market.closed, missed.trades, missed.closed)
+    and (every trade in missed.trades { ledger.filled_by(trade.item) == trade })
+    and (every place in 0..missed.count() {
+      is_gone(market, ledger, person, person.ranking[place], ledger.circles.size)
+    })
     and if ledger.by_person.get(person.name) is some(own) {
       rank(person, own.item) == missed.count()
     }
@@ -50,7 +57,9 @@ spec fn has_missed(ledger: Ledger, person: Person, missed: Misses) -> Bool {
 
 // The person at this depth of the path points at an item that's still there.
 spec fn Search.is_pointing(self, market: Market, depth: Size) -> Bool {
-  @choice(market, @path[depth]) is some(item) and @ledger.filled_by(item) is none
+  @choice(market, @path[depth]) is some(item)
+    and @ledger.filled_by(item) is none
+    and not market.is_closed_to(market.people[@path[depth]], item)
 }
 
 // Following the last pointer leads back to this depth of the path.
