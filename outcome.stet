@@ -77,6 +77,8 @@ pub spec fn covers_choices(
   missed: [Frozen<Trade>],
   closed: [ClosedChoice],
 ) -> Bool {
+  opaque
+
   count = missed.size + closed.size
   count <= ranking.size
     and closed.size == closed_above(ranking, closed_items, count)

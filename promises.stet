@@ -213,6 +213,8 @@ pub proof fn every_missed_item_is_full(market: Market, person: Person, item: Tex
         holders_of(outcome.holdings, item).size == market.places_of(item)
       }
     } by {
+      // It's open, so it was taken.
+      gets_best_remaining(market, ledger, person)
       fills_at_its_places(market, ledger, item)
       run_counts_holders(market, ledger, outcome, item)
     }

@@ -15,8 +15,8 @@ import ./outcome {
 }
 import ./rules {
   explains, fills_at_its_places, follows_rules, has_left, holder_trades_first, is_allowed,
-  is_finished, is_first, is_first_holder, is_gone, is_outcome, is_roster, is_unheld, item_of,
-  past_is_kept, rank, reports,
+  is_finished, is_first, is_first_holder, is_gone, is_outcome, is_rightly_offered, is_roster,
+  is_unheld, item_of, past_is_kept, rank, reports,
 }
 
 // A person is a position in the market's `people`.
@@ -177,6 +177,7 @@ fn Search.skip_gone(edit self, market: Market) {
   claim @is_pointing(market, @path.size - 1) or @choice(market, @path[@path.size - 1]) is none
 
   proof @held_items_remain(market)
+  proof maps_agree(@ledger)
   person = @path[@path.size - 1]
   while @choice(market, person) is some(item) {
     invariant @missed.size == market.people.size
@@ -187,12 +188,15 @@ fn Search.skip_gone(edit self, market: Market) {
 
     decreases market.people[person].ranking.size - @missed[person].count()
 
+    spec before = @missed[person]
     edit misses = @missed[person]
     if market.turns_away(market.people[person], item) {
       misses.closed.push(ClosedChoice { position: misses.count(), item })
     } else {
       misses.trades.push(@ledger.last_place(item) else break)
     }
+
+    proof covers_one_more(market.people[person].ranking, market.closed, before, misses)
   }
 }
 

@@ -71,6 +71,26 @@ spec fn Search.leads_back(self, market: Market, start: Size) -> Bool {
       or (start == 0 and is_unheld(market, @ledger, item, @ledger.circles.size)))
 }
 
+// Adding a person's next choice to the list where it belongs keeps all of them in order.
+proof fn covers_one_more(ranking: [Text], closed_items: Set<Text>, before: Misses, after: Misses) {
+  require covers_choices(ranking, closed_items, before.trades, before.closed)
+  require before.count() < ranking.size
+
+  spec item = ranking[before.count()]
+
+  require if closed_items.has(item) {
+    after.trades == before.trades
+      and after.closed == before.closed + [ClosedChoice { position: before.count(), item }]
+  } else {
+    after.closed == before.closed
+      and after.trades.last() is some(trade)
+      and trade.item == item
+      and after.trades == before.trades + [trade]
+  }
+
+  claim covers_choices(ranking, closed_items, after.trades, after.closed)
+}
+
 // An item stays in the market for as long as its holder does.
 proof fn Search.held_items_remain(self, market: Market) {
   require @is_sound(market)
@@ -135,6 +155,32 @@ proof fn Search.is_closed(self, market: Market, start: Size, trades: [Trade]) {
   claim every trade in trades {
     not @ledger.by_person.has(trade.person) and @ledger.has_room_for(trade)
   }
+
+  // An item points at one person, and nobody is on the path twice, so no item is in the loop twice.
+  prove every seat, trade in trades {
+    every other in 0..seat { trades[other].item != trade.item }
+  } by {
+    @items_differ(market, start, other, seat, trades)
+  }
+}
+
+proof fn Search.items_differ(
+  self,
+  market: Market,
+  start: Size,
+  one: Int,
+  other: Int,
+  trades: [Trade],
+) {
+  require @is_sound(market) and @are_trades_from(market, start, trades)
+  require 0 <= one < other < trades.size
+  claim trades[one].item != trades[other].item
+
+  prove @is_trade_at(market, start, start + one, trades[one])
+  prove @is_trade_at(market, start, start + other, trades[other])
+  prove trades[one].offered_by != trades[other].offered_by
+  prove is_rightly_offered(market, @ledger, trades[one])
+  prove is_rightly_offered(market, @ledger, trades[other])
 }
 
 // Recording the circle and cutting it off the path leaves the search sound.
