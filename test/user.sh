@@ -68,6 +68,10 @@ pub proof fn one_full_shift_fits(market: Market, plan: Map<Text, Text>, early: T
 
 pub proof fn every_gain_has_a_loser(market: Market, plan: Map<Text, Text>, person: Person) {
   require promises.is_allocation(market, plan) and market.people.has(person)
+  require every each in market.people {
+    every item in market.closed { plan.get(each.name) != item or each.holds == item }
+  }
+
   claim if reassign(market) returns outcome
       and rank(person, plan.get(person.name)) < rank(person, outcome.holdings.get(person.name)) {
     promises.helps_someone(market, plan, outcome.holdings)
@@ -121,7 +125,7 @@ pub fn seating_by_lying(market: Market, lies: [List<Text>]) -> Map<Text, Text> {
 }
 
 pub proof fn every_loser_learns_who_won(market: Market, person: Person, place: Size) {
-  require market.people.has(person) and place < person.ranking.size
+  require market.people.has(person) and place < person.ranking.size and market.closed.is_empty()
   claim if reassign(market) returns outcome
       and place < rank(person, outcome.holdings.get(person.name)) {
     outcome.explanations.get(person.name) is some(explanation)
@@ -130,6 +134,32 @@ pub proof fn every_loser_learns_who_won(market: Market, person: Person, place: S
   }
 
   promises.every_miss_is_explained(market, person)
+}
+
+pub proof fn every_loser_learns_why(market: Market, person: Person, place: Size) {
+  require market.people.has(person) and place < person.ranking.size
+
+  spec item = person.ranking[place]
+  claim if reassign(market) returns outcome
+      and place < rank(person, outcome.holdings.get(person.name)) {
+    outcome.explanations.get(person.name) is some(explanation) and if market.closed.has(item) {
+      any choice in explanation.closed { choice.position == place and choice.item == item }
+    } else {
+      any trade in explanation.missed { outcome.holdings.get(trade.person) == item }
+    }
+  }
+
+  promises.every_miss_is_explained(market, person)
+}
+
+pub fn office_after_closing(market: Market, person: Person, attic: Text) -> Text? {
+  proved require market.people.has(person)
+  claim if succeeds and result == attic { person.holds == attic }
+
+  var closing = copy market
+  closing.closed.add(attic)
+  proof promises.nobody_moves_into_a_closed_item(closing)
+  reassign(closing).holdings.get(person.name)
 }
 
 fn main() {
