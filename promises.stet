@@ -194,8 +194,6 @@ pub proof fn every_miss_keeps_its_number(market: Market, person: Person) {
       and explanation.reasons().size == rank(person, outcome.holdings.get(person.name))
       and explanation.are_reasons(explanation.reasons(), person.ranking, market.closed)
   }
-
-  every_miss_is_explained(market, person)
 }
 
 // Nobody misses an open item that ends with a free place.
