@@ -1,6 +1,6 @@
 # circles
 
-Reassigns items that people already hold, such as offices, lockers or shifts, so that nobody ends up worse off for taking part. There may be vacant items, items with several places, and newcomers too.
+Reassigns items that people already hold, such as offices, lockers or shifts, so that nobody ends up worse off for taking part. There may be vacant items, items with several places, closed items, and newcomers too.
 
 It uses top trading cycles. Each person points at their favorite remaining item. Each item points at whichever of its remaining holders is earliest in priority, or if it has none left in the market, at the first person in priority. The people in a circle each take a place of the item that they point at and leave. An item remains until its last place is taken, and this repeats until nobody is pointing.
 
@@ -43,6 +43,7 @@ A `Market` has:
 |-|-|
 | `items` | Every item, whether it's held or vacant. |
 | `places` | Optional: how many people an item has room for, by its name. An item that isn't in it has one place. An item may have as many holders as places. |
+| `closed` | Optional: a set of the items that nobody may move into. Rankings may still list them. |
 | `people` | Each person's name, the item that they hold if any, and their ranking, best first. Nobody is given an item that they didn't list, except that a holder who misses all their choices keeps their own. |
 | `priority` | Everyone's name, once. It decides who may claim a free place, and which of an item's holders trades first. It never takes an item from its holder. |
 
@@ -52,13 +53,13 @@ The `Outcome` has:
 |-|-|
 | `holdings` | Each person's new item, by name. A newcomer who got nothing isn't in it. |
 | `circles` | The circles, in the order in which they traded. Each `Trade` in one says who got which item, who offered it, whether as its holder or as the first in priority, and how many `places` the item has. |
-| `explanations` | For everyone, by name: the trade that they `got`, and for each item that they ranked higher, the trade that they `missed` it to, which took its last place. |
-| `vacant` | The items that nobody ends up with. |
-| `rosters` | A `Roster` for each item, in the market's order: the `item`, the `people` who end up with it, in the order of their circles, and its number of `free` places. |
+| `explanations` | For everyone, by name: the trade that they `got`, and for each open item that they ranked higher, the trade that they `missed` it to, which took its last place. `closed` has a `ClosedChoice` for each closed one: its `position` in their ranking, from 0, and the `item`. Both lists are best first. |
+| `vacant` | The open items that nobody ends up with. |
+| `rosters` | A `Roster` for each item, in the market's order: the `item`, the `people` who end up with it, in the order of their circles, its number of `free` places, and whether it `is_closed`. |
 
 Trades, circles, explanations and rosters print as sentences. A trade's `circle` is a position in `circles`, from 0, while the sentences count from 1. Everyone who missed an item shares one copy of its trade, so `missed` is a list of `Frozen<Trade>`. Read or print one as you would a `Trade`, and write `.value` where you need the `Trade` itself.
 
-`reassign` fails with a `Problem`, which names who and what is at fault, if the market contradicts itself. That is, a name is repeated in a list, an item has no places or more holders than places, there's an unknown item in `places`, a holding or a ranking, or `priority` isn't just the market's people.
+`reassign` fails with a `Problem`, which names who and what is at fault, if the market contradicts itself. That is, a name is repeated in a list, an item has no places or more holders than places, there's an unknown item in `places`, `closed`, a holding or a ranking, or `priority` isn't just the market's people.
 
 Take names and holdings from your own records, and only rankings from the people. Someone who falsely says that they hold a free place can keep it, and the sentences print each name as it is, line breaks included.
 
@@ -94,19 +95,58 @@ Bo keeps early in circle 3.
   Choice 1 filled its 2 places in circle 2: Di claims late by priority.
 ```
 
+## Closing an item
+Name it in `closed`, and leave it in `items` and in everyone's rankings. People pass over it to their next choice, and every choice keeps its number. A place that's left behind in it goes to nobody.
+
+```stet
+import local/circles { Market, Person }
+
+fn main() {
+  market = Market {
+    items: ["early", "late", "night"],
+    places: Map.of_pairs([("night", 2)]),
+    closed: Set.of(["night"]),
+    people: [
+      Person { name: "Ann", holds: "night", ranking: ["late"] },
+      Person { name: "Bo", holds: "night", ranking: ["late"] },
+      Person { name: "Cy", ranking: ["night", "late", "early"] },
+    ],
+    priority: ["Ann", "Bo", "Cy"],
+  }
+
+  outcome = circles.reassign(market)
+  for roster in outcome.rosters { Console.print("{roster}") }
+  Console.print("{outcome.explanations["Cy"]}")
+}
+```
+```text
+early: Cy (full)
+late: Ann (full)
+night: Bo (closed)
+Cy claims early by priority in circle 3.
+  Choice 1 is closed: night.
+  Choice 2 went in circle 1: Ann claims late by priority.
+```
+
+**Closing an item doesn't turn its holders out.** Nobody ends up worse off for taking part, so a holder who gets nothing that they rank higher stays, as Bo does. The item's roster says who's still there. If they have to leave, enter them as newcomers, who may get nothing.
+
+`missed` skips closed choices, so a trade's position in it needn't be its choice's. Cy's `missed[0]` is about choice 2. Look for the trade's `item` in the ranking instead.
+
 ## What's proved
-These hold for every market, of any size, with or without places. promises.stet states the first seven, and circles.stet the last three, in terms that rules.stet and market.stet define.
+These hold for every market, of any size, with or without places or closed items. promises.stet states the first nine, and circles.stet the last three, in terms that rules.stet, market.stet and outcome.stet define.
 
 - Nobody gets an item that they rank below the one they brought, or an item that they neither listed nor brought. A holder always ends up with an item.
 - No item ends with more holders than places.
-- Each item has a roster, in the market's order, that names exactly its holders, once each. They and its free places add up to its places.
-- No further trade could help someone without hurting someone else, even one that uses the free places.
+- Nobody moves into a closed item. Whoever stays in one keeps their own place, and gets it from nobody else.
+- Each item has a roster, in the market's order, that names exactly its holders, once each. They and its free places add up to its places, and it says truly whether the item is closed.
+- No further trade could help someone without hurting someone else, even one that uses the free places. Moving into a closed item doesn't count.
 - A person who misreports their ranking, while everything else stays the same, never gets an item that they truly prefer.
 - When any number of people misreport their rankings together, either one of them gets something that they truly like less, or everyone in the market gets the same as before. So none of them gains unless another of them loses. This doesn't cover swapping items or paying each other afterward, by which a group can gain, or lying about who holds what.
-- Each item that someone ranked above their result is explained by a real trade that gave it to someone else, in an earlier circle than any of their own. No later trade is for that item, and it ends full.
-- Each circle is one that the rules above allow at that point, and each trade gives its item's true number of places. The holdings and vacant items are just what the circles leave, and a roster's people are in the order of their circles. Everyone in the market has an explanation, and nobody else does.
+- Each open item that someone ranked above their result is explained by a real trade that gave it to someone else, in an earlier circle than any of their own. No later trade is for that item, and it ends full. Each closed one is listed as closed, with its position in their ranking.
+- The list of reasons that an explanation prints has exactly one for each missed choice, at that choice's position, and calls it closed just if it is. Turning that list into numbered sentences is only tested.
+- Each circle is one that the rules above allow at that point, and each trade gives its item's true number of places. The holdings and vacant items are just what the circles leave, with closed items left out of `vacant`, and a roster's people are in the order of their circles. Everyone in the market has an explanation, and nobody else does.
 - `reassign` always ends, never panics, and fails exactly when the market contradicts itself.
-- A refusal is true: the people and the item that it names are at fault in the way that it says. It's also from the first part of the market that has a problem, of the items, the places, the people, their holdings, their rankings and the priority order.
+- A refusal is true: the people and the item that it names are at fault in the way that it says. It's also from the first part of the market that has a problem, of the items, the places, the closed items, the people, their holdings, their rankings and the priority order.
 
 The proofs stop at the value that `reassign` returns or fails with. They take the standard library's claims as given, and don't cover running out of memory. None of these rules rests on a check of the answer at run time.
 
@@ -130,7 +170,7 @@ fn office_of(market: Market, person: Person) -> Text? {
 - Which circle is listed first when there are several, and which trade begins a circle.
 - Which `Problem` is reported when one part of the market has several. It's compared with a plain list of all the problems, on random faulty markets.
 - The wording of the sentences, including a `Problem`'s.
-- That the outcome is the same as when all of a round's circles trade at once. It's compared with a plain version on every market of three people and three one-place items, or four people and two items of which one has two or three places and the other no more, and on random larger ones.
-- That work and memory grow in step with the number of people, items and ranking entries. test/growth.py counts both on eleven shapes of market, including ones where everyone holds or wants one item, and fails if an entry costs 30% more in a market that's 64 times as large, or needs over 2 KB. It also makes one name at a time very long, and fails if each byte that this adds to the market needs over 12 bytes of memory, or as many units of work. A billion places may cost no more than two.
+- That the outcome is the same as when all of a round's circles trade at once. It's compared with a plain version on every market of three people and three one-place items, or four people and two items of which one has two or three places and the other no more, and on random larger ones. With closed items, that's every way to close some in the same markets, with three people, and random larger ones.
+- That work and memory grow in step with the number of people, items and ranking entries. test/growth.py counts both on thirteen shapes of market, including ones where everyone holds or wants one item, or half the items are closed, and fails if an entry costs 30% more in a market that's 64 times as large, or needs over 2 KB. It also makes one name at a time very long, and fails if each byte that this adds to the market needs over 12 bytes of memory, or as many units of work. A billion places may cost no more than two.
 
 No test limits the time on a clock. Measured by hand on one core, making and reassigning a market of 300,000 people with short rankings takes about a second and under 500 MB, and 1,000 who each rank 1,000 items take about 0.1 s.
