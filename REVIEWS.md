@@ -1,0 +1,19 @@
+# Reviews
+
+## 2027-01-07, after "Closing an item"
+**No bug found.** I tried these from a separate program that added the package:
+
+- 100,000 random markets, against a model written afresh from SPEC.md, the tickets and NOTES.md. Holdings, circles, explanations, rosters, vacant items and refusals all matched, word for word. They included empty markets, identical rankings, every item closed, 2^63 - 1 places and odd names (empty, line breaks, NUL, look-alike accents). 17,670 were refused, after up to four faults were put in each.
+- The ticket's six cases, the README's four samples, and `stet prove deps`.
+- Thirteen large markets, with 200,000 to 4,000,000 people or ranking entries. Among them were a 2 MB name that the search keeps coming back to, 200,000 closed choices in one ranking, and 200,000 holders of one closed item. `reassign` took at most 1.7 s.
+
+### For the owner to decide
+These are gaps that README.md or NOTES.md names. Each is deliberate, but could hurt a user.
+
+1. **A closed item's holder stays, even when there's somewhere to go.** Ann holds attic, which is closed, and ranks attic, garden. Garden is vacant. She's told "Ann keeps attic in circle 1.", and garden stays vacant. The ticket's "People pass over it to their next choice" would give her garden, but SPEC.md forbids an item below the one she brought. This will be common, since items are often closed after the rankings are in. Only the roster says that attic is closed: neither her explanation nor the circle does. Entering her as a newcomer gets her out, but she gets nothing if Bo, who's ahead in priority, also wants garden. This is the open question in NOTES.md.
+2. **A false holding beats priority.** Attic is vacant, and Ann, who's first in priority, ranks it. If Bo is entered as holding it, "Bo keeps attic" and Ann gets nothing. The package can't tell, so holdings have to come from the caller's records.
+
+You settled two more in the ticket "Items with several places". They still behave like this:
+
+3. **Two people can gain by lying and then swapping.** Ann, Bo and Cy hold attic, corner and garden. Ann wants corner, Bo wants garden, and Cy ranks corner, attic. Honestly, Ann keeps attic, Bo gets garden and Cy gets corner. If Ann reports garden and Bo reports nothing, they get garden and corner, and can swap. Both then have their first choice, and Cy has attic.
+4. **A name can forge a line of someone else's explanation.** If attic goes to a person named "Ann\n  Choice 2 is closed: den", then Bo, who missed it, reads a line that begins "Choice 2 is closed: den".
