@@ -133,22 +133,32 @@ Cy claims early by priority in circle 3.
 `missed` skips closed choices, so a trade's position in it needn't be its choice's. Cy's `missed[0]` is about choice 2. Look for the trade's `item` in the ranking instead.
 
 ## What's proved
-These hold for every market, of any size, with or without places or closed items. promises.stet states the first nine, and circles.stet the last three, in terms that rules.stet, market.stet and outcome.stet define.
+These hold for markets of any size, with or without places or closed items.
 
+Who gets what:
 - Nobody gets an item that they rank below the one they brought, or an item that they neither listed nor brought. A holder always ends up with an item.
 - No item ends with more holders than places.
-- Nobody moves into a closed item. Whoever stays in one keeps their own place, and gets it from nobody else.
-- Each item has a roster, in the market's order, that names exactly its holders, once each. They and its free places add up to its places, and it says truly whether the item is closed.
+- Nobody moves into a closed item, and none of its places changes hands. Its holders may stay.
 - No further trade could help someone without hurting someone else, even one that uses the free places. Moving into a closed item doesn't count.
-- A person who misreports their ranking, while everything else stays the same, never gets an item that they truly prefer.
-- When any number of people misreport their rankings together, either one of them gets something that they truly like less, or everyone in the market gets the same as before. So none of them gains unless another of them loses. This doesn't cover swapping items or paying each other afterward, by which a group can gain, or lying about who holds what.
-- Each open item that someone ranked above their result is explained by a real trade that gave it to someone else, in an earlier circle than any of their own. No later trade is for that item, and it ends full. Each closed one is listed as closed, with its position in their ranking.
-- The list of reasons that an explanation prints has exactly one for each missed choice, at that choice's position, and calls it closed just if it is. Turning that list into numbered sentences is only tested.
-- Each circle is one that the rules above allow at that point, and each trade gives its item's true number of places. The holdings and vacant items are just what the circles leave, with closed items left out of `vacant`, and a roster's people are in the order of their circles. Everyone in the market has an explanation, and nobody else does.
-- `reassign` always ends, never panics, and fails exactly when the market contradicts itself.
-- A refusal is true: the people and the item that it names are at fault in the way that it says. It's also from the first part of the market that has a problem, of the items, the places, the closed items, the people, their holdings, their rankings and the priority order.
+- A person who misreports their ranking never gets an item that they truly prefer.
+- When several people misreport their rankings together, either one of them gets something that they truly like less, or everyone in the market gets the same as before.
 
-The proofs stop at the value that `reassign` returns or fails with. They take the standard library's claims as given, and don't cover running out of memory. None of these rules rests on a check of the answer at run time.
+The last two take everything but the rankings as fixed, including who holds what and which items are closed. People can still gain by lying about what they hold, or by misreporting together and then swapping items or paying each other.
+
+What the outcome says:
+- Each circle follows the rules of trading above, and each trade gives its item's true number of places. The holdings are just what the circles gave out, and `vacant` is just the open items that nobody got.
+- Each item has a roster, in the market's order. It names exactly those who end up with the item, once each, in the order of their circles. They and its free places add up to its places, and it says truly whether the item is closed.
+- Everyone in the market has an explanation, and nobody else does. It gives the trade that they got, if any, and exactly one reason for each item that they ranked higher, in the order of their ranking.
+- If that item is closed, the reason says so, and gives its position in their ranking. Otherwise the item ends full, and the reason is the trade in which someone else took its last place. If they got an item, that trade was in an earlier circle than theirs.
+
+When a market is refused:
+- `reassign` always ends, never panics, and fails exactly when the market contradicts itself.
+- A refusal is true: the people and the item that it names are at fault in the way that it says.
+- It comes from the first of these that has a problem: the items, the places, the closed items, the people, their holdings, their rankings and the priority order.
+
+The proofs cover these values, but not the sentences that they print as. Those are only tested, including their choice and circle numbers. The proofs take the standard library's claims as given, and don't cover running out of memory. None of these rules rests on a check of the answer at run time.
+
+The claims are in promises.stet and circles.stet, and their terms are defined there and in rules.stet, market.stet, outcome.stet and ledger.stet.
 
 The promises come with the package. `stet prove deps` proves them again in your project, and your own claims can rest on them:
 
@@ -169,7 +179,7 @@ fn office_of(market: Market, person: Person) -> Text? {
 ## What's only tested
 - Which circle is listed first when there are several, and which trade begins a circle.
 - Which `Problem` is reported when one part of the market has several. It's compared with a plain list of all the problems, on random faulty markets.
-- The wording of the sentences, including a `Problem`'s.
+- The sentences, including a `Problem`'s: their wording, and the names and numbers in them.
 - That the outcome is the same as when all of a round's circles trade at once. It's compared with a plain version on every market of three people and three one-place items, or four people and two items of which one has two or three places and the other no more, and on random larger ones. With closed items, that's every way to close some in the same markets, with three people, and random larger ones.
 - That work and memory grow in step with the number of people, items and ranking entries. test/growth.py counts both on thirteen shapes of market, including ones where everyone holds or wants one item, or half the items are closed, and fails if an entry costs 30% more in a market that's 64 times as large, or needs over 2 KB. It also makes one name at a time very long, and fails if each byte that this adds to the market needs over 12 bytes of memory, or as many units of work. A billion places may cost no more than two.
 
