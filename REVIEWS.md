@@ -17,3 +17,24 @@ You settled two more in the ticket "Items with several places". They still behav
 
 3. **Two people can gain by lying and then swapping.** Ann, Bo and Cy hold attic, corner and garden. Ann wants corner, Bo wants garden, and Cy ranks corner, attic. Honestly, Ann keeps attic, Bo gets garden and Cy gets corner. If Ann reports garden and Bo reports nothing, they get garden and corner, and can swap. Both then have their first choice, and Cy has attic.
 4. **A name can forge a line of someone else's explanation.** If attic goes to a person named "Ann\n  Choice 2 is closed: den", then Bo, who missed it, reads a line that begins "Choice 2 is closed: den".
+
+## 2027-01-07, a second look
+**No bug found.** The review above compared answers with a model, so this one changed one thing at a time, and compared the package with itself. I tried these from a separate program:
+
+- 100,000 random markets with places and closed items, each changed in seven ways:
+  - With nothing closed, the outcome was word for word that of the version before "Closing an item".
+  - Striking the closed items by hand from all but their holders' rankings gave that version the same holdings and circles.
+  - A second round from the new holdings, with a new priority order, moved nobody.
+  - Cutting each ranking below its result changed nothing, and nor did removing and re-adding the entries of `places` and `closed`.
+  - More places in a closed item changed no holding or explanation.
+  - Nobody lost by moving up in priority.
+  - Nobody gained by hiding their holding.
+- 5,000 of those again, in a development build and in a release. `stet release` of the package itself passes.
+- 200 calls from concurrent tasks on one market, which all agreed, and 30,000 calls and refusals in a row, which took no more memory than 100.
+- Printing and comparing whole outcomes for 400,000 people, in one circle, on one shift, or with one very long explanation. Each took under 0.4 s.
+- 100,000 names that are nearly alike, or would collide in a weak hash. Each market took under 1 s.
+- Times against the earlier version, with nothing closed. They're about the same, though 100,000 people on 21 shifts took about a fifth longer in most runs. The README's time and memory for 300,000 people hold.
+
+### For the owner to decide
+5. **A ranking can forge a line of a refusal.** The README says to take names from your own records, "and only rankings from the people". But a refusal prints an unknown item from a ranking as it is, so following that advice doesn't keep people's text out of the sentences. If Bo ranks "attic twice\nAnn ranks dusk", the refusal's two lines are "Bo ranks attic twice" and "Ann ranks dusk, which isn't among the items". The `Problem`'s fields still name Bo. This is like 4, but anyone who types a ranking can do it.
+6. **Someone who has to leave a closed item gets no head start.** Ann holds attic, which is closed, and Bo holds corner. Both rank only garden, which is vacant, and Bo is first in priority. Bo gets garden, "Ann keeps attic", and corner ends up vacant. Putting Ann first would have emptied attic and left Bo no worse off than he began. This follows the rules, but bears on the open question in NOTES.md: the README's one remedy, entering her as a newcomer, would leave her with nothing here.
