@@ -139,3 +139,30 @@ test "each holder of a closed item keeps their own place, and can't move to anot
     == ["Bo keeps night", "Cy claims early by priority", "Di keeps night", "Eve keeps dusk"]
   expect "{outcome.rosters[2]}" == "night: Bo, Di (closed)" and outcome.rosters[2].free == 2
 }
+
+test "a holder who ranks their closed item first is told that it's closed" {
+  outcome = reassign(closing("attic", "attic garden", [holder("Ann", "attic", "attic garden")]))
+  expect circles_in(outcome) == ["Ann keeps attic"]
+  expect "{outcome.explanations["Ann"]}" == "Ann keeps attic in circle 1, though it's closed."
+  expect rosters_in(outcome) == ["attic: Ann (closed)", "garden: nobody (1 free)"]
+}
+
+test "of two holders of a closed item, only the one who stays is told that it's closed" {
+  var market = closing("night", "early night", [
+    holder("Ann", "night", "early"),
+    holder("Bo", "night", "early"),
+    newcomer("Cy", "night"),
+  ])
+
+  market.places["night"] = 2
+  explanations = reassign(market).explanations
+  expect "{explanations["Ann"]}" == "Ann claims early by priority in circle 1."
+  expect "{explanations["Bo"]}" == """
+    Bo keeps night in circle 2, though it's closed.
+      Choice 1 went in circle 1: Ann claims early by priority.
+    """
+  expect "{explanations["Cy"]}" == """
+    Cy gets nothing.
+      Choice 1 is closed: night.
+    """
+}
