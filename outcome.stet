@@ -67,6 +67,8 @@ pub data Explanation {
   missed: List<Frozen<Trade>>,
   // The closed items that they ranked higher, best first.
   closed: List<ClosedChoice> = [],
+  // Whether the item that they end up with is closed. Only one of its holders can.
+  stays_in_closed_item: Bool = false,
 }
 
 // Whether the two lists share out the top of a ranking, in its order. Each closed item is listed

@@ -186,6 +186,16 @@ pub proof fn every_miss_is_explained(market: Market, person: Person) {
   }
 }
 
+// An explanation says that the person's item is closed exactly when it is.
+pub proof fn staying_in_a_closed_item_is_explained(market: Market, person: Person) {
+  require market.people.has(person)
+  claim if reassign(market) returns outcome {
+    outcome.explanations.get(person.name) is some(explanation)
+      and explanation.stays_in_closed_item
+        == (outcome.holdings.get(person.name) is some(item) and market.closed.has(item))
+  }
+}
+
 // An explanation prints a line for each of its `reasons`, and numbers them in order.
 pub proof fn every_miss_keeps_its_number(market: Market, person: Person) {
   require market.people.has(person)

@@ -12,7 +12,7 @@ fn last_trade(outcome: Outcome, matches: fn(Trade) -> Bool) -> (Trade, Int) {
   panic("there's such a trade")
 }
 
-test "an explanation says what was got, and where each better choice went" (seed: u64) {
+test "an explanation says what was got, if it's closed, and where better choices went" (seed: u64) {
   market = random_market(seed, 60, most_places: each(1, 3), closes: each(false, true))
   outcome = reassign(market)
   for person in market.people {
@@ -21,7 +21,8 @@ test "an explanation says what was got, and where each better choice went" (seed
     if got is some(item) {
       (trade, circle) =
         last_trade(outcome, each => each.person == person.name and each.item == item)
-      lines[0] = "{trade} in circle {circle}."
+      warning = if market.closed.has(item) { ", though it's closed" } else { "" }
+      lines[0] = "{trade} in circle {circle}{warning}."
     }
 
     for place, item in person.ranking {
