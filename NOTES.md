@@ -15,6 +15,7 @@
 9. Work and memory grow in step with the market's size in bytes, however long any one name is, and however many people hold or want one item. They don't grow with the number of places.
 10. Each item has a roster, which names exactly those who end up with it, in the order of their circles. They and its free places add up to its places.
 11. Nobody moves into a closed item. A place that's left behind in one goes to nobody.
+12. An explanation says that the person's item is closed exactly when it is, whether or not they listed it.
 
 ## Other rules
 - An item that a ranking leaves out is unacceptable to that person. The exception is the item that they brought, which comes just after all that they listed.

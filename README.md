@@ -53,7 +53,7 @@ The `Outcome` has:
 |-|-|
 | `holdings` | Each person's new item, by name. A newcomer who got nothing isn't in it. |
 | `circles` | The circles, in the order in which they traded. Each `Trade` in one says who got which item, who offered it, whether as its holder or as the first in priority, and how many `places` the item has. |
-| `explanations` | For everyone, by name: the trade that they `got`, and for each open item that they ranked higher, the trade that they `missed` it to, which took its last place. `closed` has a `ClosedChoice` for each closed one: its `position` in their ranking, from 0, and the `item`. Both lists are best first. |
+| `explanations` | For everyone, by name: the trade that they `got`, and for each open item that they ranked higher, the trade that they `missed` it to, which took its last place. `closed` has a `ClosedChoice` for each closed one: its `position` in their ranking, from 0, and the `item`. Both lists are best first. `stays_in_closed_item` says whether the item that they end up with is closed. |
 | `vacant` | The open items that nobody ends up with. |
 | `rosters` | A `Roster` for each item, in the market's order: the `item`, the `people` who end up with it, in the order of their circles, its number of `free` places, and whether it `is_closed`. |
 
@@ -116,19 +116,21 @@ fn main() {
 
   outcome = circles.reassign(market)
   for roster in outcome.rosters { Console.print("{roster}") }
-  Console.print("{outcome.explanations["Cy"]}")
+  for name in ["Bo", "Cy"] { Console.print("{outcome.explanations[name]}") }
 }
 ```
 ```text
 early: Cy (full)
 late: Ann (full)
 night: Bo (closed)
+Bo keeps night in circle 2, though it's closed.
+  Choice 1 went in circle 1: Ann claims late by priority.
 Cy claims early by priority in circle 3.
   Choice 1 is closed: night.
   Choice 2 went in circle 1: Ann claims late by priority.
 ```
 
-**Closing an item doesn't turn its holders out.** Nobody ends up worse off for taking part, so a holder who gets nothing that they rank higher stays, as Bo does. The item's roster says who's still there. If they have to leave, enter them as newcomers, who may get nothing.
+**Closing an item doesn't turn its holders out.** Nobody ends up worse off for taking part, so a holder who gets nothing that they rank higher stays, as Bo does. Their explanation tells them that it's closed, and the item's roster says who's still there. If they have to leave, enter them as newcomers, who may get nothing.
 
 `missed` skips closed choices, so a trade's position in it needn't be its choice's. Cy's `missed[0]` is about choice 2. Look for the trade's `item` in the ranking instead.
 
@@ -150,6 +152,7 @@ What the outcome says:
 - Each item has a roster, in the market's order. It names exactly those who end up with the item, once each, in the order of their circles. They and its free places add up to its places, and it says truly whether the item is closed.
 - Everyone in the market has an explanation, and nobody else does. It gives the trade that they got, if any, and exactly one reason for each item that they ranked higher, in the order of their ranking.
 - If that item is closed, the reason says so, and gives its position in their ranking. Otherwise the item ends full, and the reason is the trade in which someone else took its last place. If they got an item, that trade was in an earlier circle than theirs.
+- An explanation's `stays_in_closed_item` is true exactly when the person ends up with an item that's closed.
 
 When a market is refused:
 - `reassign` always ends, never panics, and fails exactly when the market contradicts itself.

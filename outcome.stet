@@ -162,8 +162,9 @@ internal spec fn Explanation.are_reasons(
 // The text is for the person to read, so it counts choices and circles from 1.
 Explanation is Shown {
   fn text(self) -> Text {
+    warning = if @stays_in_closed_item { ", though it's closed" } else { "" }
     var text = match @got {
-      some(trade) => "{trade} in circle {trade.circle + 1}."
+      some(trade) => "{trade} in circle {trade.circle + 1}{warning}."
       none => "{@person} gets nothing."
     }
 

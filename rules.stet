@@ -67,6 +67,8 @@ internal spec fn explains(
 ) -> Bool {
   explanation.person == person.name
     and explanation.got == ledger.by_person.get(person.name)
+    and explanation.stays_in_closed_item
+      == (item_of(ledger, person.name) is some(item) and market.closed.has(item))
     and explanation.missed.size + explanation.closed.size
       == rank(person, item_of(ledger, person.name))
     and covers_choices(person.ranking, market.closed, explanation.missed, explanation.closed)

@@ -108,8 +108,15 @@ fn Search.into_outcome(take self, market: Market) -> Outcome {
     name = market.people[position].name
     got = ledger.by_person.get(name)?.value
     if got is some(trade) { holdings[name] = trade.item }
+    stays_in_closed_item = got is some(trade) and market.closed.has(trade.item)
     Misses { trades, closed } = take misses
-    explanations[name] = Explanation { person: name, got, missed: trades, closed }
+    explanations[name] = Explanation {
+      person: name,
+      got,
+      missed: trades,
+      closed,
+      stays_in_closed_item,
+    }
   }
 
   vacant = market.items.filter(item => not ledger.by_item.has(item) and not market.closed.has(item))

@@ -168,4 +168,14 @@ proof fn run_explains(market: Market, ledger: Ledger, outcome: Outcome, person: 
   } by {
     prove ledger.has_in_order(item)
   }
+
+  if outcome.explanations.get(person.name) is some(explanation) {
+    prove every trade in explanation.missed {
+      ledger.has(trade) and trade.circle < circle_of(ledger, person.name)
+    } by {
+      place = rank(person, trade.item)
+      prove place < rank(person, item_of(ledger, person.name))
+      prove is_gone(market, ledger, person, person.ranking[place], circle_of(ledger, person.name))
+    }
+  }
 }

@@ -112,7 +112,7 @@ test "the holder of a closed item keeps it if they get nothing better" {
   outcome = reassign(closing("attic", "attic corner garden", people))
   expect circles_in(outcome) == ["Bo keeps garden", "Ann keeps attic"]
   expect "{outcome.explanations["Ann"]}" == """
-    Ann keeps attic in circle 2.
+    Ann keeps attic in circle 2, though it's closed.
       Choice 1 went in circle 1: Bo keeps garden.
     """
   expect "{outcome.rosters[0]}" == "attic: Ann (closed)" and outcome.rosters[0].free == 0
@@ -165,4 +165,5 @@ test "of two holders of a closed item, only the one who stays is told that it's 
     Cy gets nothing.
       Choice 1 is closed: night.
     """
+  expect explanations.values().map(each => each.stays_in_closed_item) == [false, true, false]
 }
