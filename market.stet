@@ -1,5 +1,7 @@
 // What a caller supplies, and the check that it doesn't contradict itself.
 
+import ./lines { is_one_line }
+
 pub data Person {
   name: Text,
   // The item that they bring. A newcomer has none.
@@ -185,6 +187,8 @@ pub spec fn has_twice(names: [Text], name: Text) -> Bool {
 
 Problem is Shown {
   fn text(self) -> Text {
+    claim is_one_line(result)
+
     match self {
       :repeated_item(item) => "{item} is listed twice among the items"
       :places_for_unknown_item(item) => "{item} is given places, but isn't among the items"

@@ -1,5 +1,7 @@
 // What a caller gets back.
 
+import ./lines { has_lines, is_one_line }
+
 // Why an item pointed at the person who offered it to a circle.
 pub type Right = holder | first_in_priority
 
@@ -18,6 +20,8 @@ pub data Trade {
 
 Trade is Shown {
   fn text(self) -> Text {
+    claim is_one_line(result)
+
     match (@right, @offered_by == @person) {
       (:holder, true) => "{@person} keeps {@item}"
       (:holder, false) => "{@person} gets {@item} from {@offered_by}"
@@ -32,7 +36,11 @@ Trade is Shown {
 pub data Circle { trades: List<Trade> }
 
 Circle is Shown {
-  fn text(self) -> Text { @trades.map(trade => "{trade}").join("; ") }
+  fn text(self) -> Text {
+    claim is_one_line(result)
+
+    @trades.map(trade => "{trade}").join("; ")
+  }
 }
 
 // Whether some trades form one closed loop, with no person or item in it twice.
@@ -162,6 +170,8 @@ internal spec fn Explanation.are_reasons(
 // The text is for the person to read, so it counts choices and circles from 1.
 Explanation is Shown {
   fn text(self) -> Text {
+    claim has_lines(result, 1 + @reasons().size)
+
     warning = if @stays_in_closed_item { ", though it's closed" } else { "" }
     var text = match @got {
       some(trade) => "{trade} in circle {trade.circle + 1}{warning}."
@@ -195,6 +205,8 @@ pub data Roster {
 
 Roster is Shown {
   fn text(self) -> Text {
+    claim is_one_line(result)
+
     people = if @people.is_empty() { "nobody" } else { @people.join(", ") }
     state = if @is_closed { "closed" } else if @free == 0 { "full" } else { "{@free} free" }
     "{@item}: {people} ({state})"

@@ -6,6 +6,7 @@ part proofs/promises, proofs/honesty
 
 import ./circles { Market, Outcome, Person, Roster, reassign }
 import ./ledger { Ledger, maps_agree, offerer_trades_too, offers_once }
+import ./lines { has_lines }
 import ./market { is_distinct }
 import ./outcome { Trade, covers_choices, is_circle, next_seat }
 import ./rules {
@@ -204,6 +205,17 @@ pub proof fn every_miss_keeps_its_number(market: Market, person: Person) {
       and explanation.reasons().size == rank(person, outcome.holdings.get(person.name))
       and explanation.are_reasons(explanation.reasons(), person.ranking, market.closed)
   }
+}
+
+// Whatever the names, an explanation prints as one line, and one more for each missed choice.
+pub proof fn no_name_adds_a_line(market: Market, person: Person) {
+  require market.people.has(person)
+  claim if reassign(market) returns outcome {
+    outcome.explanations.get(person.name) is some(explanation)
+      and has_lines("{explanation}", 1 + rank(person, outcome.holdings.get(person.name)))
+  }
+
+  every_miss_keeps_its_number(market, person)
 }
 
 // Nobody misses an open item that ends with a free place.
