@@ -16,6 +16,7 @@
 10. Each item has a roster, which names exactly those who end up with it, in the order of their circles. They and its free places add up to its places.
 11. Nobody moves into a closed item. A place that's left behind in one goes to nobody.
 12. An explanation says that the person's item is closed exactly when it is, whether or not they listed it.
+13. Whatever the names, a trade, circle, roster or refusal prints as one line, and an explanation as one line and one more for each missed choice.
 
 ## Other rules
 - An item that a ranking leaves out is unacceptable to that person. The exception is the item that they brought, which comes just after all that they listed.
@@ -24,7 +25,7 @@
 - The priority order must name everyone, even holders, and even when nothing is vacant.
 - The promise about a group doesn't cover private swaps afterward.
 - Outcomes have no JSON form. Callers copy what they need into records of their own.
-- Any name is accepted, even one that's empty or holds a line break, and is printed as it is.
+- Any name is accepted, even one that's empty or holds a line break.
 - Names are compared byte for byte, so "Attic" and "attic" are two items. A person and an item may share a name.
 - All of a ranking is checked, including the part below the item that's held, which can't affect the outcome.
 - A market with several problems is refused for the first that's found: among the items, then the places, the closed items, the people, their holdings, their rankings and the priority order. Each is read from its start, and someone who's missing from the priority order is found last.

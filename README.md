@@ -61,7 +61,16 @@ Trades, circles, explanations and rosters print as sentences. A trade's `circle`
 
 `reassign` fails with a `Problem`, which names who and what is at fault, if the market contradicts itself. That is, a name is repeated in a list, an item has no places or more holders than places, there's an unknown item in `places`, `closed`, a holding or a ranking, or `priority` isn't just the market's people.
 
-Take names and holdings from your own records, and only rankings from the people. Someone who falsely says that they hold a free place can keep it, and the sentences print each name as it is, line breaks included.
+Take names and holdings from your own records, and only rankings from the people. Someone who falsely says that they hold a free place can keep it.
+
+## Names in sentences
+Any name is accepted, and the fields of an outcome or a `Problem` hold it as it was given. So that a name can't add a line, every trade, circle, explanation, roster and refusal prints these characters as codes:
+- A line feed is `\n`, a carriage return `\r`, and a tab `\t`.
+- The others in U+0000 to U+001F and U+007F to U+009F, and U+2028 and U+2029, are like `\u{1b}`: lower-case hex, with no leading zeros.
+
+Every other character prints as it is, even a backslash, so two different names can print alike.
+
+**Ordinary words in a name can still read like part of a sentence.** If Bo ranks "attic twice. Ann ranks dusk", the refusal is "Bo ranks attic twice. Ann ranks dusk, which isn't among the items". So to act on a refusal, such as by writing to whoever's at fault, match the `Problem` and read its fields, as in `:ranks_unknown_item(person, item)`.
 
 ## A rota
 People rank shifts, and never single places.
@@ -159,9 +168,13 @@ When a market is refused:
 - A refusal is true: the people and the item that it names are at fault in the way that it says.
 - It comes from the first of these that has a problem: the items, the places, the closed items, the people, their holdings, their rankings and the priority order.
 
-The proofs cover these values, but not the sentences that they print as. Those are only tested, including their choice and circle numbers. The proofs take the standard library's claims as given, and don't cover running out of memory. None of these rules rests on a check of the answer at run time.
+How it prints, whatever the names:
+- A trade, circle, roster or refusal is one line, with none of the characters that have codes.
+- An explanation is one line, and one more for each missed choice. The line feeds between them are its only such characters.
 
-The claims are in promises.stet and circles.stet, and their terms are defined there and in rules.stet, market.stet, outcome.stet and ledger.stet.
+What those lines say is only tested, including their choice and circle numbers, the words "though it's closed", and which code stands for which character. The proofs take the standard library's claims as given, and don't cover running out of memory. None of these rules rests on a check of the answer at run time.
+
+The claims are in promises.stet and circles.stet, and on each type's `text`. Their terms are defined there and in rules.stet, market.stet, outcome.stet, ledger.stet and lines.stet.
 
 The promises come with the package. `stet prove deps` proves them again in your project, and your own claims can rest on them:
 
@@ -182,7 +195,7 @@ fn office_of(market: Market, person: Person) -> Text? {
 ## What's only tested
 - Which circle is listed first when there are several, and which trade begins a circle.
 - Which `Problem` is reported when one part of the market has several. It's compared with a plain list of all the problems, on random faulty markets.
-- The sentences, including a `Problem`'s: their wording, and the names and numbers in them.
+- The sentences, including a `Problem`'s: their wording, and the names and numbers in them. Every Unicode character is tried in a name.
 - That the outcome is the same as when all of a round's circles trade at once. It's compared with a plain version on every market of three people and three one-place items, or four people and two items of which one has two or three places and the other no more, and on random larger ones. With closed items, that's every way to close some in the same markets, with three people, and random larger ones.
 - That work and memory grow in step with the number of people, items and ranking entries. test/growth.py counts both on thirteen shapes of market, including ones where everyone holds or wants one item, or half the items are closed, and fails if an entry costs 30% more in a market that's 64 times as large, or needs over 2 KB. It also makes one name at a time very long, and fails if each byte that this adds to the market needs over 12 bytes of memory, or as many units of work. A billion places may cost no more than two.
 

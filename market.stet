@@ -1,6 +1,6 @@
 // What a caller supplies, and the check that it doesn't contradict itself.
 
-import ./lines { is_one_line }
+import ./lines { is_one_line, one_line }
 
 pub data Person {
   name: Text,
@@ -189,7 +189,7 @@ Problem is Shown {
   fn text(self) -> Text {
     claim is_one_line(result)
 
-    match self {
+    one_line(match self {
       :repeated_item(item) => "{item} is listed twice among the items"
       :places_for_unknown_item(item) => "{item} is given places, but isn't among the items"
       :no_places(item) => "{item} has no places"
@@ -205,7 +205,7 @@ Problem is Shown {
       :unknown_in_priority(person) => "{person} is in the priority order, but not among the people"
       :repeated_in_priority(person) => "{person} is in the priority order twice"
       :missing_from_priority(person) => "{person} is missing from the priority order"
-    }
+    })
   }
 }
 

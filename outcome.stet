@@ -1,6 +1,6 @@
 // What a caller gets back.
 
-import ./lines { has_lines, is_one_line }
+import ./lines { has_lines, is_one_line, joins_into_one_line, one_line }
 
 // Why an item pointed at the person who offered it to a circle.
 pub type Right = holder | first_in_priority
@@ -22,12 +22,12 @@ Trade is Shown {
   fn text(self) -> Text {
     claim is_one_line(result)
 
-    match (@right, @offered_by == @person) {
+    one_line(match (@right, @offered_by == @person) {
       (:holder, true) => "{@person} keeps {@item}"
       (:holder, false) => "{@person} gets {@item} from {@offered_by}"
       (:first_in_priority, true) => "{@person} claims {@item} by priority"
       (:first_in_priority, false) => "{@person} gets {@item} through {@offered_by}'s priority"
-    }
+    })
   }
 }
 
@@ -39,7 +39,9 @@ Circle is Shown {
   fn text(self) -> Text {
     claim is_one_line(result)
 
-    @trades.map(trade => "{trade}").join("; ")
+    trades = @trades.map(trade => "{trade}")
+    proof joins_into_one_line(trades, "; ")
+    trades.join("; ")
   }
 }
 
@@ -172,24 +174,37 @@ Explanation is Shown {
   fn text(self) -> Text {
     claim has_lines(result, 1 + @reasons().size)
 
-    warning = if @stays_in_closed_item { ", though it's closed" } else { "" }
-    var text = match @got {
-      some(trade) => "{trade} in circle {trade.circle + 1}{warning}."
-      none => "{@person} gets nothing."
-    }
-
+    var text = @first_line()
     for rank, reason in @reasons() {
-      match reason {
-        :closed(item) => text.add("\n  Choice {rank + 1} is closed: {item}.")
-        :taken(trade) => {
-          fate = if trade.places == 1 { "went" } else { "filled its {trade.places} places" }
-          text.add("\n  Choice {rank + 1} {fate} in circle {trade.circle + 1}: {trade}.")
-        }
-      }
+      invariant has_lines(text, 1 + rank)
+
+      line = reason.line(rank)
+      proof utf8_chars_join(text, "\n")
+      text.add("\n")
+      proof utf8_chars_join(text, line)
+      text.add(line)
     }
 
     text
   }
+}
+
+fn Explanation.first_line(self) -> Text {
+  warning = if @stays_in_closed_item { ", though it's closed" } else { "" }
+  one_line(match @got {
+    some(trade) => "{trade} in circle {trade.circle + 1}{warning}."
+    none => "{@person} gets nothing."
+  })
+}
+
+fn Reason.line(self, rank: Size) -> Text {
+  one_line(match self {
+    :closed(item) => "  Choice {rank + 1} is closed: {item}."
+    :taken(trade) => {
+      fate = if trade.places == 1 { "went" } else { "filled its {trade.places} places" }
+      "  Choice {rank + 1} {fate} in circle {trade.circle + 1}: {trade}."
+    }
+  })
 }
 
 // Who ends up with an item.
@@ -209,7 +224,7 @@ Roster is Shown {
 
     people = if @people.is_empty() { "nobody" } else { @people.join(", ") }
     state = if @is_closed { "closed" } else if @free == 0 { "full" } else { "{@free} free" }
-    "{@item}: {people} ({state})"
+    one_line("{@item}: {people} ({state})")
   }
 }
 

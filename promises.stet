@@ -212,6 +212,7 @@ pub proof fn no_name_adds_a_line(market: Market, person: Person) {
   require market.people.has(person)
   claim if reassign(market) returns outcome {
     outcome.explanations.get(person.name) is some(explanation)
+      and explanation.reasons().size == rank(person, outcome.holdings.get(person.name))
       and has_lines("{explanation}", 1 + rank(person, outcome.holdings.get(person.name)))
   }
 
