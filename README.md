@@ -139,7 +139,11 @@ Cy claims early by priority in circle 3.
   Choice 2 went in circle 1: Ann claims late by priority.
 ```
 
-**Closing an item doesn't turn its holders out.** Nobody ends up worse off for taking part, so a holder who gets nothing that they rank higher stays, as Bo does. Their explanation tells them that it's closed, and the item's roster says who's still there. If they have to leave, enter them as newcomers, who may get nothing.
+**Closing an item doesn't turn its holders out.** Nobody ends up worse off for taking part, so a holder who gets nothing that they rank higher stays, as Bo does. Their explanation tells them that it's closed, and the item's roster says who's still there.
+
+**To help them leave, put them first in priority, and ask them for rankings that leave the closed item out.** The package gives them no head start by itself, and a holder is never given an item that they rank below their own. Some may still stay, if all that they listed goes to others, and other people may lose a free place to them.
+
+Only if they have to leave even with nowhere to go, enter them as newcomers. That empties the item, but they may get nothing.
 
 `missed` skips closed choices, so a trade's position in it needn't be its choice's. Cy's `missed[0]` is about choice 2. Look for the trade's `item` in the ranking instead.
 

@@ -167,3 +167,21 @@ test "of two holders of a closed item, only the one who stays is told that it's 
     """
   expect explanations.values().map(each => each.stays_in_closed_item) == [false, true, false]
 }
+
+// The README's advice on emptying a closed item rests on this.
+test "a closed item's holder gets a head start only by being put first in priority" {
+  people = [holder("Ann", "attic", "garden"), holder("Bo", "corner", "garden")]
+  var market = closing("attic", "attic corner garden", people)
+  first = reassign(market)
+  expect "{first.explanations["Ann"]}" == "Ann claims garden by priority in circle 1."
+  expect "{first.explanations["Bo"]}".lines()[0] == "Bo keeps corner in circle 2."
+
+  market.priority = ["Bo", "Ann"]
+  second = reassign(market)
+  expect second.holdings["Bo"] == "garden"
+  expect "{second.explanations["Ann"]}".lines()[0]
+    == "Ann keeps attic in circle 2, though it's closed."
+
+  market.people[0].holds = none
+  expect not reassign(market).holdings.has("Ann")
+}
