@@ -1,10 +1,10 @@
 # Notes
 
 ## Open questions about the spec
-- **May the holder of a closed item stay in it?** The ticket "Closing an item" puts a closed item out of the trading, and has people pass over it. Applied to its own holder, that could leave them with nothing, or with an item that they rank lower, which rule 1 forbids. So they may stay: they keep it unless they get something that they rank higher, and its roster then reads "attic: Ann (closed)". Closing an item therefore doesn't always empty it. If it must, rule 1 and SPEC.md need an exception. Until then, a caller can enter such a holder as a newcomer.
+None.
 
 ## Rules that must always hold
-1. Nobody gets an item that they rank below the one they brought, and nobody who brought one leaves with nothing. A holder can always stay, however many others want their item, and even if it's closed.
+1. Nobody gets an item that they rank below the one they brought, and nobody who brought one leaves with nothing. A holder can always stay, however many others want their item, and even if it's closed. Closing an item makes no exception to this rule: its holder keeps it unless they get something that they rank higher.
 2. No item ends with more holders than places.
 3. No further trade, even into a free place, could help someone without hurting someone else. Moving into a closed item doesn't count as one.
 4. Misreporting a ranking never earns a better item. People who misreport together change nobody's item, unless one of them loses by it.

@@ -38,3 +38,6 @@ You settled two more in the ticket "Items with several places". They still behav
 ### For the owner to decide
 5. **A ranking can forge a line of a refusal.** The README says to take names from your own records, "and only rankings from the people". But a refusal prints an unknown item from a ranking as it is, so following that advice doesn't keep people's text out of the sentences. If Bo ranks "attic twice\nAnn ranks dusk", the refusal's two lines are "Bo ranks attic twice" and "Ann ranks dusk, which isn't among the items". The `Problem`'s fields still name Bo. This is like 4, but anyone who types a ranking can do it.
 6. **Someone who has to leave a closed item gets no head start.** Ann holds attic, which is closed, and Bo holds corner. Both rank only garden, which is vacant, and Bo is first in priority. Bo gets garden, "Ann keeps attic", and corner ends up vacant. Putting Ann first would have emptied attic and left Bo no worse off than he began. This follows the rules, but bears on the open question in NOTES.md: the README's one remedy, entering her as a newcomer, would leave her with nothing here.
+
+## Since those reviews
+You settled 1, 4, 5 and 6 in the ticket "Sentences that mislead their readers", along with the open question that 1 and 6 mention. README.md and NOTES.md say what holds now.
