@@ -162,6 +162,23 @@ pub fn office_after_closing(market: Market, person: Person, attic: Text) -> Text
   reassign(closing).holdings.get(person.name)
 }
 
+pub fn has_to_look_elsewhere(market: Market, person: Person) -> Bool {
+  proved require market.people.has(person)
+  claim if succeeds and result { person.holds is some(item) and market.closed.has(item) }
+
+  proof promises.staying_in_a_closed_item_is_explained(market, person)
+  proof promises.nobody_moves_into_a_closed_item(market)
+  reassign(market).explanations[person.name].stays_in_closed_item
+}
+
+pub fn notice(market: Market, person: Person) -> Text {
+  proved require market.people.has(person)
+  claim if succeeds { not utf8_chars(result).has('\r') }
+
+  proof promises.no_name_adds_a_line(market, person)
+  "{reassign(market).explanations[person.name]}"
+}
+
 fn main() {
   ann = Person { name: "Ann", holds: "attic", ranking: ["garden"] }
   market = Market { items: ["attic", "garden"], people: [ann], priority: ["Ann"] }
