@@ -15,12 +15,11 @@ internal fn one_line(take sentence: Text) -> Text {
 
   var line = ""
   for char in sentence.chars {
+    // Neither a code nor any other character adds a control character.
     invariant is_one_line(line)
 
     if is_control(char) {
-      code = code_for(char)
-      proof utf8_chars_join(line, code)
-      line.add(code)
+      line.add(code_for(char))
     } else {
       proof utf8_push(line, Int(char))
       line.push_char(char)

@@ -215,8 +215,6 @@ pub proof fn no_name_adds_a_line(market: Market, person: Person) {
       and explanation.reasons().size == rank(person, outcome.holdings.get(person.name))
       and has_lines("{explanation}", 1 + rank(person, outcome.holdings.get(person.name)))
   }
-
-  every_miss_keeps_its_number(market, person)
 }
 
 // Nobody misses an open item that ends with a free place.

@@ -13,10 +13,5 @@ internal proof fn joins_into_one_line(parts: [Text], separator: Str) {
   require is_one_line(separator) and every each in parts { is_one_line(each) }
   claim is_utf8(parts.join(separator)) and is_one_line(parts.join(separator))
 
-  if parts.size > 1 {
-    earlier = parts[..parts.size - 1]
-    joins_into_one_line(earlier, separator)
-    utf8_chars_join(earlier.join(separator), separator)
-    utf8_chars_join(earlier.join(separator) + separator, parts[parts.size - 1])
-  }
+  if parts.size > 1 { joins_into_one_line(parts[..parts.size - 1], separator) }
 }
