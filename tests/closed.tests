@@ -185,3 +185,64 @@ test "a closed item's holder gets a head start only by being put first in priori
   market.people[0].holds = none
   expect not reassign(market).holdings.has("Ann")
 }
+
+test "a closed item below someone's own gets no line" {
+  people = [holder("Ann", "attic", "corner attic den"), holder("Bo", "corner", "")]
+  explanation = reassign(closing("den", "attic corner den", people)).explanations["Ann"]
+  expect "{explanation}" == """
+    Ann keeps attic in circle 2.
+      Choice 1 went in circle 1: Bo keeps corner.
+    """
+  expect explanation.closed.is_empty()
+}
+
+test "a holder can trade their way out of a closed item" {
+  people = [holder("Ann", "attic", "corner"), holder("Bo", "corner", "garden")]
+  market = closing("attic", "attic corner garden", people)
+  ann_first = reassign(market)
+  bo_first = reassign(Market { ..market, priority: ["Bo", "Ann"] })
+  expect circles_in(ann_first) == ["Ann gets corner from Bo; Bo gets garden through Ann's priority"]
+  expect circles_in(bo_first) == ["Bo claims garden by priority", "Ann claims corner by priority"]
+  for outcome in [ann_first, bo_first] {
+    expect rosters_in(outcome)
+      == ["attic: nobody (closed)", "corner: Ann (full)", "garden: Bo (full)"]
+  }
+}
+
+test "one explanation can have a warning, a closed choice and a full shift" {
+  people = [
+    holder("Ann", "night", "dusk early"),
+    holder("Bo", "early", ""),
+    holder("Cy", "early", ""),
+  ]
+  var market = closing("dusk night", "early dusk night", people)
+  market.places["early"] = 2
+  market.priority = ["Ann", "Cy", "Bo"]
+  outcome = reassign(market)
+  expect "{outcome.explanations["Ann"]}" == """
+    Ann keeps night in circle 3, though it's closed.
+      Choice 1 is closed: dusk.
+      Choice 2 filled its 2 places in circle 2: Bo keeps early.
+    """
+  expect rosters_in(outcome)
+    == ["early: Cy, Bo (full)", "dusk: nobody (closed)", "night: Ann (closed)"]
+}
+
+test "a rota with nobody on it still has its rosters" {
+  var market = closing("night", "early night", [])
+  market.places = Map.of_pairs([("early", 3), ("night", 2)])
+  outcome = reassign(market)
+  expect outcome.circles.is_empty() and outcome.holdings.is_empty()
+  expect outcome.explanations.is_empty() and outcome.vacant == ["early"]
+  expect rosters_in(outcome) == ["early: nobody (3 free)", "night: nobody (closed)"]
+  expect outcome.rosters[1].free == 2
+}
+
+test "a closed item's holders are still counted" {
+  people = names("Ann Bo Cy").map(name => holder(name, "night", ""))
+  market = closing("night", "night", people)
+  expect refusal(Market { ..market, places: Map.of_pairs([("night", 2)]) })
+    == "Cy holds night, whose 2 places are already held"
+  expect refusal(market) == "night is held by both Ann and Bo"
+  expect refusal(closing("night", "early", people)) == "night is closed, but isn't among the items"
+}

@@ -120,3 +120,16 @@ test "each item has a roster, in the market's order" {
     Roster { item: "b", people: ["Ann"], free: 0 },
   ]
 }
+
+test "a second round moves nobody, and the holdings are in the order of the people" {
+  people = [
+    holder("Ann", "garden", "corner garden"),
+    holder("Bo", "corner", "corner"),
+    holder("Cy", "attic", "corner attic"),
+  ]
+  outcome = outcome_of("attic corner garden", people, "Cy Ann Bo")
+  expect outcome.circles.map(circle => "{circle}")
+    == ["Bo keeps corner", "Cy keeps attic", "Ann keeps garden"]
+  expect outcome.holdings.map((name, item) => "{name}: {item}")
+    == ["Ann: garden", "Bo: corner", "Cy: attic"]
+}

@@ -1,6 +1,6 @@
 // The proofs stop at the outcome's value, but people read its sentences. These check that the
 // sentences tell all of it, however long a circle or a list of missed choices is.
-import circles { Market, Outcome, Person, Roster, Trade, reassign }
+import circles { ClosedChoice, Explanation, Market, Outcome, Person, Roster, Trade, reassign }
 import ./markets { places_of, random_market }
 
 // Returns the last trade that matches, and the number that a reader knows its circle by.
@@ -68,3 +68,12 @@ expect roster_line("night", [], 2) == "night: nobody (2 free)"
 
 // Someone whose name is empty is still somebody.
 expect roster_line("night", [""], 1) == "night:  (1 free)"
+
+// `reassign` never makes such an explanation, but its fields are public, so a caller can.
+test "an explanation whose positions don't fit prints the choices that do" {
+  closed = [ClosedChoice { position: 1, item: "attic" }, ClosedChoice { position: 7, item: "den" }]
+  expect "{Explanation { person: "Ann", got: none, missed: [], closed }}" == """
+    Ann gets nothing.
+      Choice 1 is closed: attic.
+    """
+}
