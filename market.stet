@@ -11,11 +11,11 @@ pub data Person {
   ranking: List<Text>,
 }
 
-// Returns the item that a person wants once `missed` better ones are gone, or none if there's
-// nothing more that they'd accept.
-internal fn Person.choice(self, missed: Size) -> Str? {
-  if missed < @ranking.size { return @ranking[missed] }
-  if missed == @ranking.size and @holds is some(item) { item } else { none }
+// Returns the item at a position in a person's ranking, or just past its end, the one that they
+// hold. Returns none if there's nothing more that they'd accept.
+internal fn Person.choice(self, position: Size) -> Str? {
+  if position < @ranking.size { return @ranking[position] }
+  if position == @ranking.size and @holds is some(item) { item } else { none }
 }
 
 pub data Market {

@@ -1,6 +1,7 @@
 // What a caller gets back.
 
 import ./lines { has_lines, is_one_line, joins_into_one_line, one_line }
+import ./misses { reasons }
 
 // Why an item pointed at the person who offered it to a circle.
 pub type Right = holder | first_in_priority
@@ -81,104 +82,16 @@ pub data Explanation {
   stays_in_closed_item: Bool = false,
 }
 
-// Whether the two lists share out the top of a ranking, in its order. Each closed item is listed
-// with its position, and each of the others has a trade for it.
-pub spec fn covers_choices(
-  ranking: [Text],
-  closed_items: Set<Text>,
-  missed: [Frozen<Trade>],
-  closed: [ClosedChoice],
-) -> Bool {
-  opaque
-
-  count = missed.size + closed.size
-  count <= ranking.size
-    and closed.size == closed_above(ranking, closed_items, count)
-    and (every choice in closed {
-      choice.position < count
-        and ranking[choice.position] == choice.item
-        and closed_items.has(choice.item)
-    })
-    and (every trade in missed {
-      ranking[..count].has(trade.item) and not closed_items.has(trade.item)
-    })
-    and every position in 0..count {
-      above = closed_above(ranking, closed_items, position)
-      if closed_items.has(ranking[position]) {
-        closed.get(above)?.position == position
-      } else {
-        missed.get(position - above)?.item == ranking[position]
-      }
-    }
-}
-
-pub spec fn closed_above(ranking: [Text], closed_items: Set<Text>, position: Int) -> Int {
-  ranking[..position].count(item => closed_items.has(item))
-}
-
-// Why someone missed one choice.
-internal type Reason = closed(item: Str) | taken(trade: Frozen<Trade>)
-
-// Merges `missed` and `closed`, so that each reason is at its choice's position in the ranking.
-internal fn Explanation.reasons(self) -> List<Reason> {
-  claim every ranking: List<Text> {
-    every closed_items: Set<Text> {
-      if covers_choices(ranking, closed_items, @missed, @closed) {
-        result.size == @missed.size + @closed.size and @are_reasons(result, ranking, closed_items)
-      }
-    }
-  }
-
-  var reasons = List<Reason>(), closed_so_far = 0
-  for position in 0..@missed.size + @closed.size {
-    invariant every ranking: List<Text> {
-      every closed_items: Set<Text> {
-        if covers_choices(ranking, closed_items, @missed, @closed) {
-          closed_so_far == closed_above(ranking, closed_items, position)
-            and reasons.size == position
-            and @are_reasons(reasons, ranking, closed_items)
-        }
-      }
-    }
-
-    if @closed.get(closed_so_far) is some(choice) and choice.position == position {
-      reasons.push(:closed(choice.item))
-      closed_so_far += 1
-    } else if @missed.get(position - closed_so_far) is some(trade) {
-      reasons.push(:taken(trade))
-    }
-  }
-
-  reasons
-}
-
-// Whether each reason is about the choice at its position, and calls it closed just if it is.
-internal spec fn Explanation.are_reasons(
-  self,
-  reasons: [Reason],
-  ranking: [Text],
-  closed_items: Set<Text>,
-) -> Bool {
-  every position, reason in reasons {
-    match reason {
-      :closed(item) => ranking.get(position) == item and closed_items.has(item)
-      :taken(trade) => ranking.get(position) == trade.item
-        and not closed_items.has(trade.item)
-        and @missed.has(trade)
-    }
-  }
-}
-
 // The text is for the person to read, so it counts choices and circles from 1.
 Explanation is Shown {
   fn text(self) -> Text {
-    claim has_lines(result, 1 + @reasons().size)
+    claim has_lines(result, 1 + reasons(@missed, @closed).size)
 
     var text = @first_line()
-    for rank, reason in @reasons() {
-      invariant has_lines(text, 1 + rank)
+    for position, reason in reasons(@missed, @closed) {
+      invariant has_lines(text, 1 + position)
 
-      line = reason.line(rank)
+      line = reason.line(position)
       proof utf8_chars_join(text, "\n")
       text.add("\n")
       proof utf8_chars_join(text, line)
@@ -194,16 +107,6 @@ fn Explanation.first_line(self) -> Text {
   one_line(match @got {
     some(trade) => "{trade} in circle {trade.circle + 1}{warning}."
     none => "{@person} gets nothing."
-  })
-}
-
-fn Reason.line(self, rank: Size) -> Text {
-  one_line(match self {
-    :closed(item) => "  Choice {rank + 1} is closed: {item}."
-    :taken(trade) => {
-      fate = if trade.places == 1 { "went" } else { "filled its {trade.places} places" }
-      "  Choice {rank + 1} {fate} in circle {trade.circle + 1}: {trade}."
-    }
   })
 }
 

@@ -8,7 +8,8 @@ import ./circles { Market, Outcome, Person, Roster, reassign }
 import ./ledger { Ledger, maps_agree, offerer_trades_too, offers_once }
 import ./lines { has_lines }
 import ./market { is_distinct }
-import ./outcome { Trade, covers_choices, is_circle, next_seat }
+import ./misses { are_reasons, covers_choices, reasons }
+import ./outcome { Trade, is_circle, next_seat }
 import ./rules {
   fills_at_its_places, follows_rules, has_left, has_traded, holder_trades_first, is_allowed,
   is_favorite, is_finished, is_first, is_gone, is_outcome, is_unheld, item_of, rank, reports, turn,
@@ -202,8 +203,14 @@ pub proof fn every_miss_keeps_its_number(market: Market, person: Person) {
   require market.people.has(person)
   claim if reassign(market) returns outcome {
     outcome.explanations.get(person.name) is some(explanation)
-      and explanation.reasons().size == rank(person, outcome.holdings.get(person.name))
-      and explanation.are_reasons(explanation.reasons(), person.ranking, market.closed)
+      and reasons(explanation.missed, explanation.closed).size
+        == rank(person, outcome.holdings.get(person.name))
+      and are_reasons(
+        reasons(explanation.missed, explanation.closed),
+        person.ranking,
+        market.closed,
+        explanation.missed,
+      )
   }
 }
 
@@ -212,7 +219,8 @@ pub proof fn no_name_adds_a_line(market: Market, person: Person) {
   require market.people.has(person)
   claim if reassign(market) returns outcome {
     outcome.explanations.get(person.name) is some(explanation)
-      and explanation.reasons().size == rank(person, outcome.holdings.get(person.name))
+      and reasons(explanation.missed, explanation.closed).size
+        == rank(person, outcome.holdings.get(person.name))
       and has_lines("{explanation}", 1 + rank(person, outcome.holdings.get(person.name)))
   }
 }

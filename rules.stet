@@ -8,7 +8,7 @@ part proofs/rules
 import ./circles { Explanation, Market, Outcome, Person, Roster, Trade }
 import ./ledger { Ledger, maps_agree, offerer_trades_too }
 import ./market { count_holders, has_sound_holdings, is_distinct }
-import ./outcome { covers_choices }
+import ./misses { covers_choices }
 
 // How much a person wants an item, or to have none. Lower is better. After their ranking comes what
 // they brought, then having nothing, and then any item that they didn't list.

@@ -10,9 +10,8 @@ part proofs/search
 import ./holders { Holders }
 import ./ledger { Ledger, maps_agree }
 import ./market { Market, Person, lists_priority }
-import ./outcome {
-  ClosedChoice, Explanation, Outcome, Right, Roster, Trade, covers_choices, is_circle,
-}
+import ./misses { Misses, covers_choices, covers_one_more }
+import ./outcome { Explanation, Outcome, Right, Roster, Trade, is_circle }
 import ./rules {
   explains, fills_at_its_places, follows_rules, has_left, holder_trades_first, is_allowed,
   is_finished, is_first, is_first_holder, is_gone, is_outcome, is_rightly_offered, is_roster,
@@ -26,13 +25,8 @@ type Search {
   // Where each person joined the path, or none if they haven't yet.
   joined_at: List<Size?>,
   // The choices that each person has missed so far. They point at their next one.
-  missed: List<Misses>,
+  misses: List<Misses>,
 }
-
-// The trades that someone has lost a choice to, and their choices that are closed, each best first.
-type Misses { trades: List<Frozen<Trade>> = [], closed: List<ClosedChoice> = [] }
-
-fn Misses.count(self) -> Size { @trades.size + @closed.size }
 
 // Trades until everyone has left. Someone who joined an earlier path has left already.
 internal fn trade_all(market: Market, priority: [Size]) -> Outcome {
@@ -41,7 +35,7 @@ internal fn trade_all(market: Market, priority: [Size]) -> Outcome {
   claim is_outcome(market, result)
 
   count = market.people.size
-  var search = Search { joined_at: List.filled(count, none), missed: List.filled(count, Misses {}) }
+  var search = Search { joined_at: List.filled(count, none), misses: List.filled(count, Misses {}) }
   var holders = Holders(market, priority)
   for turn, first in priority {
     invariant holders.describes(market, search.ledger)
@@ -85,7 +79,7 @@ fn Search.into_outcome(take self, market: Market) -> Outcome {
 
   proof maps_agree(@ledger)
   prove every position, person in market.people {
-    @missed[position].count() == rank(person, item_of(@ledger, person.name))
+    @misses[position].count() == rank(person, item_of(@ledger, person.name))
   }
 
   prove every name, trade in @ledger.by_person {
@@ -94,9 +88,9 @@ fn Search.into_outcome(take self, market: Market) -> Outcome {
     prove is_allowed(market, @ledger, trade)
   }
 
-  Search { ledger, missed, .. } = take self
+  Search { ledger, misses, .. } = take self
   var holdings = Map<Text, Text>(), explanations = Map<Text, Explanation>()
-  for position, misses in take missed {
+  for position, own in take misses {
     invariant every name, item in holdings { item_of(ledger, name) == item }
     invariant every name, _ in explanations { market.has_person(name) }
     invariant every person in market.people[..position] {
@@ -109,7 +103,7 @@ fn Search.into_outcome(take self, market: Market) -> Outcome {
     got = ledger.by_person.get(name)?.value
     if got is some(trade) { holdings[name] = trade.item }
     stays_in_closed_item = got is some(trade) and market.closed.has(trade.item)
-    Misses { trades, closed } = take misses
+    Misses { trades, closed } = take own
     explanations[name] = Explanation {
       person: name,
       got,
@@ -171,9 +165,10 @@ fn Search.has_traded(self, market: Market, person: Size) -> Bool {
 
 // Returns the best item that a person isn't yet known to have missed.
 fn Search.choice(self, market: Market, person: Size) -> Str? {
-  require person < market.people.size, person < @missed.size
+  from market
+  require person < market.people.size, person < @misses.size
 
-  market.people[person].choice(@missed[person].count())
+  market.people[person].choice(@misses[person].count())
 }
 
 // Moves the person at the end of the path on to their favorite remaining item.
@@ -187,23 +182,23 @@ fn Search.skip_gone(edit self, market: Market) {
   proof maps_agree(@ledger)
   person = @path[@path.size - 1]
   while @choice(market, person) is some(item) {
-    invariant @missed.size == market.people.size
-      and has_missed(market, @ledger, market.people[person], @missed[person])
-    invariant every other in 0..@missed.size {
-      other == person or @missed[other] == (old @missed)[other]
+    invariant @misses.size == market.people.size
+      and has_missed(market, @ledger, market.people[person], @misses[person])
+    invariant every other in 0..@misses.size {
+      other == person or @misses[other] == (old @misses)[other]
     }
 
-    decreases market.people[person].ranking.size - @missed[person].count()
+    decreases market.people[person].ranking.size - @misses[person].count()
 
-    spec before = @missed[person]
-    edit misses = @missed[person]
+    spec before = @misses[person]
+    edit own = @misses[person]
     if market.turns_away(market.people[person], item) {
-      misses.closed.push(ClosedChoice { position: misses.count(), item })
+      own.add_closed(item)
     } else {
-      misses.trades.push(@ledger.last_place(item) else break)
+      own.add_taken(@ledger.last_place(item) else break)
     }
 
-    proof covers_one_more(market.people[person].ranking, market.closed, before, misses)
+    proof covers_one_more(market.people[person].ranking, market.closed, before, own)
   }
 }
 

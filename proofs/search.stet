@@ -4,12 +4,12 @@ part of search
 spec fn Search.is_sound(self, market: Market) -> Bool {
   market.is_consistent()
     and @joined_at.size == market.people.size
-    and @missed.size == market.people.size
+    and @misses.size == market.people.size
     and follows_rules(market, @ledger)
     and @tracks_everyone(market)
     and @is_linked(market)
     and (every position, person in market.people {
-      has_missed(market, @ledger, person, @missed[position])
+      has_missed(market, @ledger, person, @misses[position])
     })
     and if @path.first() is some(first) {
       is_first(market, @ledger, market.people[first].name, @ledger.circles.size)
@@ -43,15 +43,15 @@ spec fn Search.is_linked(self, market: Market) -> Bool {
 }
 
 // These are a person's best choices, and why each is gone. Once they've traded, that's all of them.
-spec fn has_missed(market: Market, ledger: Ledger, person: Person, missed: Misses) -> Bool {
-  missed.count() <= person.ranking.size
-    and covers_choices(person.ranking, market.closed, missed.trades, missed.closed)
-    and (every trade in missed.trades { ledger.filled_by(trade.item) == trade })
-    and (every place in 0..missed.count() {
+spec fn has_missed(market: Market, ledger: Ledger, person: Person, misses: Misses) -> Bool {
+  misses.count() <= person.ranking.size
+    and covers_choices(person.ranking, market.closed, misses.trades, misses.closed)
+    and (every trade in misses.trades { ledger.filled_by(trade.item) == trade })
+    and (every place in 0..misses.count() {
       is_gone(market, ledger, person, person.ranking[place], ledger.circles.size)
     })
     and if ledger.by_person.get(person.name) is some(own) {
-      rank(person, own.item) == missed.count()
+      rank(person, own.item) == misses.count()
     }
 }
 
@@ -69,26 +69,6 @@ spec fn Search.leads_back(self, market: Market, start: Size) -> Bool {
     and @choice(market, @path[@path.size - 1]) is some(item)
     and (is_first_holder(market, @ledger, market.people[@path[start]], item, @ledger.circles.size)
       or (start == 0 and is_unheld(market, @ledger, item, @ledger.circles.size)))
-}
-
-// Adding a person's next choice to the list where it belongs keeps all of them in order.
-proof fn covers_one_more(ranking: [Text], closed_items: Set<Text>, before: Misses, after: Misses) {
-  require covers_choices(ranking, closed_items, before.trades, before.closed)
-  require before.count() < ranking.size
-
-  spec item = ranking[before.count()]
-
-  require if closed_items.has(item) {
-    after.trades == before.trades
-      and after.closed == before.closed + [ClosedChoice { position: before.count(), item }]
-  } else {
-    after.closed == before.closed
-      and after.trades.last() is some(trade)
-      and trade.item == item
-      and after.trades == before.trades + [trade]
-  }
-
-  claim covers_choices(ranking, closed_items, after.trades, after.closed)
 }
 
 // An item stays in the market for as long as its holder does.
@@ -124,7 +104,7 @@ spec fn Search.is_trade_at(self, market: Market, start: Int, depth: Int, trade: 
       is_unheld(market, @ledger, trade.item, trade.circle)
     })
     and @ledger.has_room_for(trade)
-    and rank(person, trade.item) == @missed[@path[depth]].count()
+    and rank(person, trade.item) == @misses[@path[depth]].count()
     and is_allowed(market, @ledger, trade)
 }
 
@@ -187,7 +167,7 @@ proof fn Search.items_differ(
 proof fn stays_sound(market: Market, before: Search, after: Search, trades: [Trade]) {
   require before.is_sound(market) and before.are_trades_from(market, after.path.size, trades)
   require after.path == before.path[..after.path.size]
-  require after.joined_at == before.joined_at and after.missed == before.missed
+  require after.joined_at == before.joined_at and after.misses == before.misses
   require after.ledger.is_indexed() and after.ledger.extends(before.ledger, trades)
   claim after.is_sound(market)
 
