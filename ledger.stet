@@ -1,6 +1,6 @@
 // The circles that have traded so far.
 
-import ./outcome { Circle, Trade, is_circle }
+import ./outcome { Circle, Trade }
 
 // Each trade is also kept under its person, who has then left the market, and under its item. The
 // two maps share one copy of it with everyone who misses that item.
@@ -29,6 +29,21 @@ internal fn Ledger.last_place(self, item: Str) -> Frozen<Trade>? {
 
 internal spec fn Ledger.has_room_for(self, trade: Trade) -> Bool {
   @filled_by(trade.item) is none and @takers(trade.item).size < trade.places
+}
+
+// Whether some trades form one closed loop, with no person or item in it twice.
+internal spec fn is_circle(trades: [Trade], number: Int) -> Bool {
+  trades.size > 0 and every seat, trade in trades {
+    trade.circle == number
+      and trade.offered_by == trades[next_seat(seat, trades.size)].person
+      and every other in 0..seat {
+        trades[other].person != trade.person and trades[other].item != trade.item
+      }
+  }
+}
+
+internal spec fn next_seat(seat: Int, seats: Int) -> Int {
+  if seat + 1 < seats { seat + 1 } else { 0 }
 }
 
 // Whether each circle is closed, and the two maps hold just the circles' trades.

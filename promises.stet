@@ -5,11 +5,11 @@ pub module
 part proofs/promises, proofs/honesty
 
 import ./circles { Market, Outcome, Person, Roster, reassign }
-import ./ledger { Ledger, maps_agree, offerer_trades_too, offers_once }
+import ./ledger { Ledger, is_circle, maps_agree, next_seat, offerer_trades_too, offers_once }
 import ./lines { has_lines }
 import ./market { is_distinct }
 import ./misses { are_reasons, covers_choices, reasons }
-import ./outcome { Trade, is_circle, next_seat }
+import ./outcome { Trade }
 import ./rules {
   fills_at_its_places, follows_rules, has_left, has_traded, holder_trades_first, is_allowed,
   is_favorite, is_finished, is_first, is_gone, is_outcome, is_unheld, item_of, rank, reports, turn,

@@ -8,10 +8,10 @@
 part proofs/search
 
 import ./holders { Holders }
-import ./ledger { Ledger, maps_agree }
+import ./ledger { Ledger, is_circle, maps_agree }
 import ./market { Market, Person, lists_priority }
 import ./misses { Misses, covers_choices, covers_one_more }
-import ./outcome { Explanation, Outcome, Right, Roster, Trade, is_circle }
+import ./outcome { Explanation, Outcome, Right, Roster, Trade }
 import ./rules {
   explains, fills_at_its_places, follows_rules, has_left, holder_trades_first, is_allowed,
   is_finished, is_first, is_first_holder, is_gone, is_outcome, is_rightly_offered, is_roster,
