@@ -1,31 +1,16 @@
 // Markets with closed items, worked out by hand.
 import circles { ClosedChoice, Market, Outcome, Person, reassign }
-import ./markets { holder, names, newcomer }
-
-// The people are in order of priority.
-fn closing(closed: Str, items: Str, take people: List<Person>) -> Market {
-  priority = people.map(person => person.name)
-  Market { items: names(items), closed: Set.of(names(closed)), people, priority }
-}
-
-fn circles_in(outcome: Outcome) -> List<Text> { outcome.circles.map(circle => "{circle}") }
-
-fn rosters_in(outcome: Outcome) -> List<Text> { outcome.rosters.map(roster => "{roster}") }
-
-fn refusal(market: Market) -> Text? {
-  _ = reassign(market) catch problem { return "{problem}" }
-  none
-}
+import ./helpers { circles_in, holder, market_of, names, newcomer, refusal, rosters_in }
 
 test "an unknown closed item is refused in its own order, after places and before people" {
-  var market = closing("dusk dawn", "early", [newcomer("Ann", ""), newcomer("Ann", "")])
+  var market = market_of("early", [newcomer("Ann", ""), newcomer("Ann", "")], closed: "dusk dawn")
   expect refusal(market) == "dusk is closed, but isn't among the items"
   market.places["early"] = 0
   expect refusal(market) == "early has no places"
 }
 
 test "a closed item's places, and rankings that list it, are still checked" {
-  var market = closing("attic", "attic corner", [newcomer("Ann", "attic attic")])
+  var market = market_of("attic corner", [newcomer("Ann", "attic attic")], closed: "attic")
   expect refusal(market) == "Ann ranks attic twice"
   market.places["attic"] = 0
   expect refusal(market) == "attic has no places"
@@ -33,7 +18,7 @@ test "a closed item's places, and rankings that list it, are still checked" {
 
 test "choices keep their numbers" {
   people = [newcomer("Ann", "attic corner"), newcomer("Bo", "corner attic garden")]
-  outcome = reassign(closing("attic", "attic corner garden", people))
+  outcome = reassign(market_of("attic corner garden", people, closed: "attic"))
   expect circles_in(outcome) == ["Ann claims corner by priority", "Bo claims garden by priority"]
   expect "{outcome.explanations["Ann"]}" == """
     Ann claims corner by priority in circle 1.
@@ -54,7 +39,7 @@ test "choices keep their numbers" {
 
 test "every choice is closed" {
   people = [newcomer("Ann", "attic corner")]
-  outcome = reassign(closing("attic corner", "attic corner garden", people))
+  outcome = reassign(market_of("attic corner garden", people, closed: "attic corner"))
   expect outcome.circles.is_empty()
   expect "{outcome.explanations["Ann"]}" == """
     Ann gets nothing.
@@ -66,7 +51,7 @@ test "every choice is closed" {
 
 test "a place that's left behind in a closed item goes to nobody" {
   people = [holder("Ann", "attic", "garden"), newcomer("Bo", "attic")]
-  outcome = reassign(Market { ..closing("attic", "attic garden", people), priority: ["Bo", "Ann"] })
+  outcome = reassign(market_of("attic garden", people, priority: "Bo Ann", closed: "attic"))
   expect circles_in(outcome) == ["Ann claims garden by priority"]
   expect "{outcome.explanations["Bo"]}" == """
     Bo gets nothing.
@@ -77,14 +62,14 @@ test "a place that's left behind in a closed item goes to nobody" {
 }
 
 test "a rota with a closed shift" {
-  var market = closing("night", "early late night", [
+  people = [
     holder("Ann", "early", "night late"),
     holder("Bo", "late", "early night"),
     newcomer("Cy", "early"),
     newcomer("Di", "night early"),
-  ])
-
-  market.places = Map.of_pairs([("early", 2), ("night", 3)])
+  ]
+  market =
+    market_of("early late night", people, places: [("early", 2), ("night", 3)], closed: "night")
   outcome = reassign(market)
   expect circles_in(outcome)
     == ["Ann gets late from Bo; Bo gets early from Ann", "Cy claims early by priority"]
@@ -109,7 +94,7 @@ test "the holder of a closed item keeps it if they get nothing better" {
     holder("Bo", "garden", "attic"),
     newcomer("Cy", "attic"),
   ]
-  outcome = reassign(closing("attic", "attic corner garden", people))
+  outcome = reassign(market_of("attic corner garden", people, closed: "attic"))
   expect circles_in(outcome) == ["Bo keeps garden", "Ann keeps attic"]
   expect "{outcome.explanations["Ann"]}" == """
     Ann keeps attic in circle 2, though it's closed.
@@ -125,15 +110,14 @@ test "the holder of a closed item keeps it if they get nothing better" {
 }
 
 test "each holder of a closed item keeps their own place, and can't move to another closed one" {
-  var market = closing("night dusk", "early dusk night", [
+  people = [
     newcomer("Ann", "night"),
     holder("Bo", "night", "dusk"),
     holder("Cy", "night", "early"),
     holder("Di", "night", "night early"),
     holder("Eve", "dusk", "night"),
-  ])
-
-  market.places["night"] = 4
+  ]
+  market = market_of("early dusk night", people, places: [("night", 4)], closed: "night dusk")
   outcome = reassign(market)
   expect circles_in(outcome)
     == ["Bo keeps night", "Cy claims early by priority", "Di keeps night", "Eve keeps dusk"]
@@ -141,20 +125,20 @@ test "each holder of a closed item keeps their own place, and can't move to anot
 }
 
 test "a holder who ranks their closed item first is told that it's closed" {
-  outcome = reassign(closing("attic", "attic garden", [holder("Ann", "attic", "attic garden")]))
+  people = [holder("Ann", "attic", "attic garden")]
+  outcome = reassign(market_of("attic garden", people, closed: "attic"))
   expect circles_in(outcome) == ["Ann keeps attic"]
   expect "{outcome.explanations["Ann"]}" == "Ann keeps attic in circle 1, though it's closed."
   expect rosters_in(outcome) == ["attic: Ann (closed)", "garden: nobody (1 free)"]
 }
 
 test "of two holders of a closed item, only the one who stays is told that it's closed" {
-  var market = closing("night", "early night", [
+  people = [
     holder("Ann", "night", "early"),
     holder("Bo", "night", "early"),
     newcomer("Cy", "night"),
-  ])
-
-  market.places["night"] = 2
+  ]
+  market = market_of("early night", people, places: [("night", 2)], closed: "night")
   explanations = reassign(market).explanations
   expect "{explanations["Ann"]}" == "Ann claims early by priority in circle 1."
   expect "{explanations["Bo"]}" == """
@@ -171,7 +155,7 @@ test "of two holders of a closed item, only the one who stays is told that it's 
 // The README's advice on emptying a closed item rests on this.
 test "a closed item's holder gets a head start only by being put first in priority" {
   people = [holder("Ann", "attic", "garden"), holder("Bo", "corner", "garden")]
-  var market = closing("attic", "attic corner garden", people)
+  var market = market_of("attic corner garden", people, closed: "attic")
   first = reassign(market)
   expect "{first.explanations["Ann"]}" == "Ann claims garden by priority in circle 1."
   expect "{first.explanations["Bo"]}".lines()[0] == "Bo keeps corner in circle 2."
@@ -188,7 +172,7 @@ test "a closed item's holder gets a head start only by being put first in priori
 
 test "a closed item below someone's own gets no line" {
   people = [holder("Ann", "attic", "corner attic den"), holder("Bo", "corner", "")]
-  explanation = reassign(closing("den", "attic corner den", people)).explanations["Ann"]
+  explanation = reassign(market_of("attic corner den", people, closed: "den")).explanations["Ann"]
   expect "{explanation}" == """
     Ann keeps attic in circle 2.
       Choice 1 went in circle 1: Bo keeps corner.
@@ -198,7 +182,7 @@ test "a closed item below someone's own gets no line" {
 
 test "a holder can trade their way out of a closed item" {
   people = [holder("Ann", "attic", "corner"), holder("Bo", "corner", "garden")]
-  market = closing("attic", "attic corner garden", people)
+  market = market_of("attic corner garden", people, closed: "attic")
   ann_first = reassign(market)
   bo_first = reassign(Market { ..market, priority: ["Bo", "Ann"] })
   expect circles_in(ann_first) == ["Ann gets corner from Bo; Bo gets garden through Ann's priority"]
@@ -215,9 +199,13 @@ test "one explanation can have a warning, a closed choice and a full shift" {
     holder("Bo", "early", ""),
     holder("Cy", "early", ""),
   ]
-  var market = closing("dusk night", "early dusk night", people)
-  market.places["early"] = 2
-  market.priority = ["Ann", "Cy", "Bo"]
+  market = market_of(
+    "early dusk night",
+    people,
+    priority: "Ann Cy Bo",
+    places: [("early", 2)],
+    closed: "dusk night",
+  )
   outcome = reassign(market)
   expect "{outcome.explanations["Ann"]}" == """
     Ann keeps night in circle 3, though it's closed.
@@ -229,8 +217,7 @@ test "one explanation can have a warning, a closed choice and a full shift" {
 }
 
 test "a rota with nobody on it still has its rosters" {
-  var market = closing("night", "early night", [])
-  market.places = Map.of_pairs([("early", 3), ("night", 2)])
+  market = market_of("early night", [], places: [("early", 3), ("night", 2)], closed: "night")
   outcome = reassign(market)
   expect outcome.circles.is_empty() and outcome.holdings.is_empty()
   expect outcome.explanations.is_empty() and outcome.vacant == ["early"]
@@ -240,9 +227,9 @@ test "a rota with nobody on it still has its rosters" {
 
 test "a closed item's holders are still counted" {
   people = names("Ann Bo Cy").map(name => holder(name, "night", ""))
-  market = closing("night", "night", people)
-  expect refusal(Market { ..market, places: Map.of_pairs([("night", 2)]) })
+  expect refusal(market_of("night", people, places: [("night", 2)], closed: "night"))
     == "Cy holds night, whose 2 places are already held"
-  expect refusal(market) == "night is held by both Ann and Bo"
-  expect refusal(closing("night", "early", people)) == "night is closed, but isn't among the items"
+  expect refusal(market_of("night", people, closed: "night")) == "night is held by both Ann and Bo"
+  expect refusal(market_of("early", people, closed: "night"))
+    == "night is closed, but isn't among the items"
 }

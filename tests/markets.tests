@@ -1,14 +1,6 @@
-// Makes markets for the other tests.
+// Generates markets for the other tests: random ones, and every small one.
 import circles { Market, Person }
 import random
-
-pub fn holder(name: Str, item: Str, ranking: Str) -> Person {
-  Person { name, holds: item, ranking: names(ranking) }
-}
-
-pub fn newcomer(name: Str, ranking: Str) -> Person { Person { name, ranking: names(ranking) } }
-
-pub fn names(words: Str) -> List<Text> { words.words().map(word => "{word}") }
 
 fn numbered(prefix: Str, count: Size) -> List<Text> { List.filled_by(count, n => "{prefix}{n}") }
 

@@ -1,18 +1,10 @@
 // Names that could break a sentence's line, or pass for another line.
 import circles { Market, Person, Problem, Roster, reassign }
+import ./helpers { circles_in, holder, market_of, names, newcomer, refusal, rosters_in }
 import ./markets { random_market }
 
-// The people are newcomers, in order of priority.
-fn market_of(take items: List<Text>, rankings: [(Text, List<Text>)]) -> Market {
-  people = rankings.map(((name, ranking)) => Person { name, ranking })
-  Market { items, priority: people.map(person => person.name), people }
-}
-
-fn bo_ranking(item: Str) -> Market { market_of(["attic"], [("Ann", ["attic"]), ("Bo", [item])]) }
-
-fn refusal(market: Market) -> Text? {
-  _ = reassign(market) catch problem { return "{problem}" }
-  none
+fn bo_ranking(item: Str) -> Market {
+  market_of("attic", [newcomer("Ann", "attic"), Person { name: "Bo", ranking: [item] }])
 }
 
 test "a ranking can't make a refusal blame someone else" {
@@ -30,7 +22,7 @@ test "a refusal shows the characters that can't be seen" {
 
 test "a name can't add a line to someone else's explanation" {
   name = "Ann\n  Choice 2 is closed: den"
-  outcome = reassign(market_of(["attic"], [(name, ["attic"]), ("Bo", ["attic"])]))
+  outcome = reassign(market_of("attic", [newcomer(name, "attic"), newcomer("Bo", "attic")]))
   expect "{outcome.explanations["Bo"]}".lines() == [
     "Bo gets nothing.",
     `  Choice 1 went in circle 1: Ann\n  Choice 2 is closed: den claims attic by priority.`,
@@ -40,18 +32,16 @@ test "a name can't add a line to someone else's explanation" {
 }
 
 test "an item's name is printed with codes too" {
-  var market = market_of(["old\twing", "café"], [("Zoë", ["old\twing", "café"])])
-  market.closed.add("old\twing")
-  outcome = reassign(market)
+  people = [newcomer("Zoë", "old\twing café")]
+  outcome = reassign(market_of("old\twing café", people, closed: "old\twing"))
   expect "{outcome.explanations["Zoë"]}".lines()
     == ["Zoë claims café by priority in circle 1.", `  Choice 1 is closed: old\twing.`]
-  expect outcome.rosters.map(roster => "{roster}")
-    == [`old\twing: nobody (closed)`, "café: Zoë (full)"]
+  expect rosters_in(outcome) == [`old\twing: nobody (closed)`, "café: Zoë (full)"]
 }
 
 test "two names that print alike are still two" {
-  outcome = reassign(market_of(["a\nb", `a\nb`], [("Bo", [`a\nb`])]))
-  expect outcome.rosters.map(roster => "{roster}") == [`a\nb: nobody (1 free)`, `a\nb: Bo (full)`]
+  outcome = reassign(market_of("a\nb " + `a\nb`, [newcomer("Bo", `a\nb`)]))
+  expect rosters_in(outcome) == [`a\nb: nobody (1 free)`, `a\nb: Bo (full)`]
   expect outcome.vacant == ["a\nb"]
 }
 
@@ -108,7 +98,7 @@ fn sentences(market: Market) -> List<Text> {
   outcome = reassign(market)
   outcome.circles.flat_map(circle => circle.trades.map(trade => "{trade}") + ["{circle}"])
     + outcome.explanations.map((_, explanation) => "{explanation}")
-    + outcome.rosters.map(roster => "{roster}")
+    + rosters_in(outcome)
 }
 
 test "an outcome reads as if its names had been entered with codes" (seed: u64, picks: [u8; 3]) {

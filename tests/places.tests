@@ -1,24 +1,6 @@
 // Markets whose items have several places, worked out by hand.
 import circles { Market, Outcome, Person, reassign }
-import ./markets { holder, names, newcomer }
-
-fn rota(
-  items: Str,
-  take places: List<(Text, Int)>,
-  take people: List<Person>,
-  priority: Str,
-) -> Market {
-  Market { items: names(items), places: Map.of_pairs(places), people, priority: names(priority) }
-}
-
-fn circles_in(outcome: Outcome) -> List<Text> { outcome.circles.map(circle => "{circle}") }
-
-fn rosters_in(outcome: Outcome) -> List<Text> { outcome.rosters.map(roster => "{roster}") }
-
-fn refusal(market: Market) -> Text? {
-  _ = reassign(market) catch problem { return "{problem}" }
-  none
-}
+import ./helpers { circles_in, holder, market_of, names, newcomer, refusal, rosters_in }
 
 test "an item with a free place still points at its holder" {
   people = [
@@ -26,7 +8,7 @@ test "an item with a free place still points at its holder" {
     holder("Bo", "late", "early"),
     newcomer("Cy", "late early"),
   ]
-  outcome = reassign(rota("early late", [("early", 2)], people, "Cy Ann Bo"))
+  outcome = reassign(market_of("early late", people, priority: "Cy Ann Bo", places: [("early", 2)]))
   expect circles_in(outcome)
     == ["Bo gets early from Ann; Ann gets late from Bo", "Cy claims early by priority"]
   expect rosters_in(outcome) == ["early: Bo, Cy (full)", "late: Ann (full)"]
@@ -34,7 +16,7 @@ test "an item with a free place still points at its holder" {
 
 test "an item may have very many places, or one that's spelled out" {
   people = [holder("Ann", "desk", "home"), newcomer("Bo", "desk"), newcomer("Cy", "desk home")]
-  outcome = reassign(rota("home desk", [("home", 1_000_000_000), ("desk", 1)], people, "Ann Bo Cy"))
+  outcome = reassign(market_of("home desk", people, places: [("home", 1_000_000_000), ("desk", 1)]))
   expect circles_in(outcome)
     == ["Ann claims home by priority", "Bo claims desk by priority", "Cy claims home by priority"]
   expect "{outcome.explanations["Cy"]}" == """
@@ -45,13 +27,14 @@ test "an item may have very many places, or one that's spelled out" {
 }
 
 test "the number of places has no upper limit" {
-  outcome = reassign(rota("home", [("home", Int.max_value())], [newcomer("Ann", "home")], "Ann"))
+  people = [newcomer("Ann", "home")]
+  outcome = reassign(market_of("home", people, places: [("home", Int.max_value())]))
   expect outcome.rosters[0].free == Int.max_value() - 1
 }
 
 test "a missed item has one line, however many places it has" {
   people = names("Ann Bo Cy").map(name => newcomer(name, "early"))
-  outcome = reassign(rota("early", [("early", 2)], people, "Ann Bo Cy"))
+  outcome = reassign(market_of("early", people, places: [("early", 2)]))
   expect "{outcome.explanations["Cy"]}" == """
     Cy gets nothing.
       Choice 1 filled its 2 places in circle 2: Bo claims early by priority.
@@ -60,11 +43,11 @@ test "a missed item has one line, however many places it has" {
 
 test "bad places are refused in their own order, after repeated items" {
   people = [holder("Ann", "early", "")]
-  early_first = rota("early", [("early", 0), ("dusk", 2)], people, "Ann")
-  dusk_first = rota("early", [("dusk", 0), ("early", 0)], people, "Ann")
+  early_first = market_of("early", people, places: [("early", 0), ("dusk", 2)])
+  dusk_first = market_of("early", people, places: [("dusk", 0), ("early", 0)])
   expect refusal(early_first) == "early has no places"
   expect refusal(dusk_first) == "dusk is given places, but isn't among the items"
-  expect refusal(rota("early", [("early", Int.min_value())], people, "Ann"))
+  expect refusal(market_of("early", people, places: [("early", Int.min_value())]))
     == "early has no places"
   for market in [early_first, dusk_first] {
     expect refusal(Market { ..market, items: names("early early") })
@@ -78,7 +61,7 @@ test "priority decides among holders" {
     holder("Bo", "early", "late"),
     holder("Cy", "late", "early"),
   ]
-  outcome = reassign(rota("early late", [("early", 2)], people, "Bo Ann Cy"))
+  outcome = reassign(market_of("early late", people, priority: "Bo Ann Cy", places: [("early", 2)]))
   expect circles_in(outcome) == ["Bo gets late from Cy; Cy gets early from Bo", "Ann keeps early"]
   expect "{outcome.explanations["Ann"]}" == """
     Ann keeps early in circle 2.
@@ -94,7 +77,7 @@ test "a miss is explained by the trade that took the last place" {
     newcomer("Cy", "early"),
     newcomer("Di", "early"),
   ]
-  outcome = reassign(rota("early", [("early", 3)], people, "Cy Di Bo Ann"))
+  outcome = reassign(market_of("early", people, priority: "Cy Di Bo Ann", places: [("early", 3)]))
   expect circles_in(outcome) == ["Bo keeps early", "Ann keeps early", "Cy claims early by priority"]
   expect "{outcome.explanations["Di"]}" == """
     Di gets nothing.
@@ -105,7 +88,7 @@ test "a miss is explained by the trade that took the last place" {
 
 test "a place that's left behind is free" {
   people = [holder("Ann", "early", "late"), holder("Bo", "early", ""), newcomer("Cy", "early late")]
-  market = rota("early late night", [("early", 2), ("late", 2), ("night", 2)], people, "Ann Bo Cy")
+  market = market_of("early late night", people, places: [("early", 2), ("late", 2), ("night", 2)])
   outcome = reassign(market)
   expect circles_in(outcome)
     == ["Ann claims late by priority", "Bo keeps early", "Cy claims early by priority"]
@@ -121,7 +104,9 @@ test "a free place can be had through someone's priority" {
     newcomer("Cy", "early"),
     newcomer("Di", "late early"),
   ]
-  outcome = reassign(rota("early late", [("early", 2), ("late", 2)], people, "Cy Di Ann Bo"))
+  market =
+    market_of("early late", people, priority: "Cy Di Ann Bo", places: [("early", 2), ("late", 2)])
+  outcome = reassign(market)
   expect circles_in(outcome) == [
     "Cy gets early from Ann; Ann gets late through Cy's priority",
     "Di claims late by priority",
@@ -136,9 +121,10 @@ test "a free place can be had through someone's priority" {
 
 test "the first holder too many is refused, in the order of the people" {
   people = names("Ann Bo Cy Di").map(name => holder(name, "early", ""))
-  expect refusal(rota("early", [("early", 2)], people, "Di Cy Bo Ann"))
+  expect refusal(market_of("early", people, priority: "Di Cy Bo Ann", places: [("early", 2)]))
     == "Cy holds early, whose 2 places are already held"
-  expect refusal(rota("early", [("early", 1)], people, "Di Cy Bo Ann"))
+  expect refusal(market_of("early", people, priority: "Di Cy Bo Ann", places: [("early", 1)]))
     == "early is held by both Ann and Bo"
-  expect refusal(rota("early", [("early", 4)], people, "Di Cy Bo Ann")) is none
+  expect refusal(market_of("early", people, priority: "Di Cy Bo Ann", places: [("early", 4)]))
+    is none
 }

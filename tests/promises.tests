@@ -1,5 +1,6 @@
 // Tries the spec's four promises by brute force, without looking at how circles are found.
 import circles { ClosedChoice, Market, Person, reassign }
+import ./helpers { holder, market_of, newcomer }
 import ./markets {
   all_places, all_rankings, each_small_market, each_small_market_with_closing, places_of,
   random_market, without_one,
@@ -126,15 +127,11 @@ test "people who misreport together change nothing, unless one of them loses" (s
 
 // This is where that promise stops. Ann loses by her lie, but could then swap with Cy in private.
 test "someone who takes a loss can help a friend" {
-  var market = Market {
-    items: ["attic", "garden"],
-    people: [
-      Person { name: "Ann", holds: "attic", ranking: ["attic", "garden"] },
-      Person { name: "Bo", ranking: ["garden"] },
-      Person { name: "Cy", ranking: ["garden", "attic"] },
-    ],
-    priority: ["Ann", "Bo", "Cy"],
-  }
+  var market = market_of("attic garden", [
+    holder("Ann", "attic", "attic garden"),
+    newcomer("Bo", "garden"),
+    newcomer("Cy", "garden attic"),
+  ])
 
   expect reassign(market).holdings == Map.of_pairs([("Ann", "attic"), ("Bo", "garden")])
   market.people[0].ranking = ["garden"]

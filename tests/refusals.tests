@@ -60,7 +60,7 @@ fn all_problems(market: Market) -> List<Problem> {
   problems
 }
 
-fn refusal(market: Market) -> Problem? {
+fn problem_in(market: Market) -> Problem? {
   _ = reassign(market) catch problem { return problem }
   none
 }
@@ -76,27 +76,27 @@ test "as each problem is mended, the next is reported" {
     priority: ["Cy", "Cy", "Di"],
   }
 
-  expect refusal(market) == :repeated_item("b")
+  expect problem_in(market) == :repeated_item("b")
   market.items[2] = "c"
-  expect refusal(market) == :repeated_person("Bo")
+  expect problem_in(market) == :repeated_person("Bo")
   market.people[2].name = "Cy"
-  expect refusal(market) == :two_holders("a", "Ann", "Bo")
+  expect problem_in(market) == :two_holders("a", "Ann", "Bo")
   market.people[1].holds = none
-  expect refusal(market) == :holds_unknown_item("Cy", "x")
+  expect problem_in(market) == :holds_unknown_item("Cy", "x")
   market.people[2].holds = "c"
-  expect refusal(market) == :ranks_item_twice("Ann", "b")
+  expect problem_in(market) == :ranks_item_twice("Ann", "b")
   market.people[0].ranking[1] = "c"
-  expect refusal(market) == :ranks_unknown_item("Ann", "y")
+  expect problem_in(market) == :ranks_unknown_item("Ann", "y")
   market.people[0].ranking = []
-  expect refusal(market) == :ranks_unknown_item("Bo", "z")
+  expect problem_in(market) == :ranks_unknown_item("Bo", "z")
   market.people[1].ranking = []
-  expect refusal(market) == :repeated_in_priority("Cy")
+  expect problem_in(market) == :repeated_in_priority("Cy")
   market.priority = ["Cy", "Di"]
-  expect refusal(market) == :unknown_in_priority("Di")
+  expect problem_in(market) == :unknown_in_priority("Di")
   market.priority = ["Cy"]
-  expect refusal(market) == :missing_from_priority("Ann")
+  expect problem_in(market) == :missing_from_priority("Ann")
   market.priority = ["Cy", "Bo", "Ann"]
-  expect refusal(market) is none
+  expect problem_in(market) is none
 }
 
 // A place where a market can go wrong.
@@ -129,7 +129,7 @@ test "a market with several problems is refused for the first" (seed: u64) {
   var rng = random.new(seed)
   for round in 0..6 {
     add_slip(edit market, kinds[round % 2], edit rng)
-    expect refusal(market) == all_problems(market).first()
+    expect problem_in(market) == all_problems(market).first()
   }
 }
 
