@@ -17,10 +17,16 @@ pub fn without_one(places: [Text], item: Text) -> List<Text> {
   places[..at] + places[at + 1..]
 }
 
+// Returns a random market of each kind in turn: with and without several places, and with and
+// without closed items. A test that calls this runs once for each kind.
+pub fn random_market(seed: u64, limit: Size) -> Market {
+  random_market_with(seed, limit, most_places: each(1, 3), closes: each(false, true))
+}
+
 // Returns a market of up to `limit` people and as many items. Some are newcomers, some items are
 // vacant, and about half of the rankings are cut short. With `most_places` above 1, there are fewer
 // items, so that they still fill up. With `closes`, about a third of the items are closed.
-pub fn random_market(seed: u64, limit: Size, most_places: Size, closes: Bool = false) -> Market {
+pub fn random_market_with(seed: u64, limit: Size, most_places: Size, closes: Bool) -> Market {
   var rng = random.new(seed)
   items = numbered("item", rng.below(1 + if most_places > 1 { limit.ceil_div(2) } else { limit }))
   var places = Map<Text, Int>()

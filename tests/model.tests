@@ -4,7 +4,7 @@
 import circles { Market, Person, Roster, reassign }
 import ./markets {
   all_places, each_small_market, each_small_market_with_closing, places_of, random_market,
-  without_one,
+  random_market_with, without_one,
 }
 
 // Who got what, and who it pointed at.
@@ -95,13 +95,11 @@ test "every small market with closed items trades as it would in rounds" {
 }
 
 test "a random market trades as it would in rounds" (seed: u64) {
-  expect_same_as_rounds(
-    random_market(seed, each(6, 30), most_places: each(1, 3), closes: each(false, true))
-  )
+  expect_same_as_rounds(random_market(seed, each(6, 30)))
 }
 
 test "the circles can be replayed in the order that's given" (seed: u64) {
-  market = random_market(seed, 12, most_places: each(1, 3), closes: each(false, true))
+  market = random_market(seed, 12)
   var people = lined_up(market)
   var items = all_places(market)
   for number, circle in reassign(market).circles {
@@ -128,13 +126,13 @@ test "the circles can be replayed in the order that's given" (seed: u64) {
 }
 
 test "the order in which people and items are listed changes no circle" (seed: u64) {
-  market = random_market(seed, 12, most_places: each(1, 3), closes: each(false, true))
+  market = random_market(seed, 12)
   reversed = Market { ..market, items: market.items.reversed(), people: market.people.reversed() }
   expect reassign(reversed).circles == reassign(market).circles
 }
 
 test "spelling out that each item has one place changes nothing" (seed: u64) {
-  market = random_market(seed, 12, most_places: 1)
+  market = random_market_with(seed, 12, most_places: 1, closes: false)
   expect reassign(Market { ..market, places: Map.of(market.items, item => (item, 1)) })
     == reassign(market)
 }

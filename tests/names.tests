@@ -102,7 +102,7 @@ fn sentences(market: Market) -> List<Text> {
 }
 
 test "an outcome reads as if its names had been entered with codes" (seed: u64, picks: [u8; 3]) {
-  market = random_market(seed, 8, most_places: each(1, 3), closes: each(false, true))
+  market = random_market(seed, 8)
   (odd, coded) = odd_text(picks)
   expect sentences(renamed(market, odd)) == sentences(renamed(market, coded))
 }

@@ -32,9 +32,7 @@ fn expect_no_loss_or_crowding(market: Market) {
 }
 
 test "nobody is worse off or moves into a closed item, and no item is overfull" (seed: u64) {
-  expect_no_loss_or_crowding(
-    random_market(seed, 30, most_places: each(1, 3), closes: each(false, true))
-  )
+  expect_no_loss_or_crowding(random_market(seed, 30))
 }
 
 // Counts the ways to share out the items that leave none of these people worse off. An item is in
@@ -63,9 +61,7 @@ fn expect_no_further_trade(market: Market) {
 }
 
 test "any other holdings would hurt someone" (seed: u64) {
-  expect_no_further_trade(
-    random_market(seed, 8, most_places: each(1, 3), closes: each(false, true))
-  )
+  expect_no_further_trade(random_market(seed, 8))
 }
 
 test "the three promises about one outcome hold in every small market" {
@@ -84,7 +80,7 @@ test "they hold in every small market with closed items too" {
 }
 
 test "no other ranking would earn anyone a better item" (seed: u64) {
-  market = random_market(seed, 5, most_places: each(1, 3), closes: each(false, true))
+  market = random_market(seed, 5)
   honest = reassign(market).holdings
   for position, person in market.people {
     var misreported = copy market
@@ -120,7 +116,7 @@ fn expect_no_group_gains(
 }
 
 test "people who misreport together change nothing, unless one of them loses" (seed: u64) {
-  market = random_market(seed, 3, most_places: each(1, 3), closes: each(false, true))
+  market = random_market(seed, 3)
   var misreported = copy market
   expect_no_group_gains(market, reassign(market).holdings, edit misreported, 0)
 }
@@ -139,7 +135,7 @@ test "someone who takes a loss can help a friend" {
 }
 
 test "every missed choice is closed, or lost its last place to an earlier trade" (seed: u64) {
-  market = random_market(seed, 20, most_places: each(1, 3), closes: each(false, true))
+  market = random_market(seed, 20)
   outcome = reassign(market)
   expect outcome.explanations.keys() == market.people.map(person => person.name)
   for person in market.people {

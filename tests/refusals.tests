@@ -125,7 +125,7 @@ fn add_slip(edit market: Market, slip: Slip, edit rng: random.Rng) {
 test "a market with several problems is refused for the first" (seed: u64) {
   set_time_limit(120s)
   kinds = [each(Slip.all), each(Slip.all)]
-  var market = random_market(seed, 6, most_places: each(1, 3), closes: each(false, true))
+  var market = random_market(seed, 6)
   var rng = random.new(seed)
   for round in 0..6 {
     add_slip(edit market, kinds[round % 2], edit rng)

@@ -13,7 +13,7 @@ fn last_trade(outcome: Outcome, matches: fn(Trade) -> Bool) -> (Trade, Int) {
 }
 
 test "an explanation says what was got, if it's closed, and where better choices went" (seed: u64) {
-  market = random_market(seed, 60, most_places: each(1, 3), closes: each(false, true))
+  market = random_market(seed, 60)
   outcome = reassign(market)
   for person in market.people {
     got = outcome.holdings.get(person.name)
