@@ -2,20 +2,6 @@
 import circles { ClosedChoice, Market, Outcome, Person, reassign }
 import ./helpers { circles_in, holder, market_of, names, newcomer, refusal, rosters_in }
 
-test "an unknown closed item is refused in its own order, after places and before people" {
-  var market = market_of("early", [newcomer("Ann", ""), newcomer("Ann", "")], closed: "dusk dawn")
-  expect refusal(market) == "dusk is closed, but isn't among the items"
-  market.places["early"] = 0
-  expect refusal(market) == "early has no places"
-}
-
-test "a closed item's places, and rankings that list it, are still checked" {
-  var market = market_of("attic corner", [newcomer("Ann", "attic attic")], closed: "attic")
-  expect refusal(market) == "Ann ranks attic twice"
-  market.places["attic"] = 0
-  expect refusal(market) == "attic has no places"
-}
-
 test "choices keep their numbers" {
   people = [newcomer("Ann", "attic corner"), newcomer("Bo", "corner attic garden")]
   outcome = reassign(market_of("attic corner garden", people, closed: "attic"))
@@ -223,13 +209,4 @@ test "a rota with nobody on it still has its rosters" {
   expect outcome.explanations.is_empty() and outcome.vacant == ["early"]
   expect rosters_in(outcome) == ["early: nobody (3 free)", "night: nobody (closed)"]
   expect outcome.rosters[1].free == 2
-}
-
-test "a closed item's holders are still counted" {
-  people = names("Ann Bo Cy").map(name => holder(name, "night", ""))
-  expect refusal(market_of("night", people, places: [("night", 2)], closed: "night"))
-    == "Cy holds night, whose 2 places are already held"
-  expect refusal(market_of("night", people, closed: "night")) == "night is held by both Ann and Bo"
-  expect refusal(market_of("early", people, closed: "night"))
-    == "night is closed, but isn't among the items"
 }

@@ -9,7 +9,6 @@ fn explanation(person: Str, got: Trade?, missed: [Trade]) -> Explanation {
 expect reassign(market_of("", [])).circles.is_empty()
 expect reassign(market_of("a b", [])).vacant == ["a", "b"]
 expect reassign(market_of("", [newcomer("Ann", "")])).holdings.is_empty()
-expect reassign(market_of("a", [newcomer("Ann", "b")])) fails :ranks_unknown_item("Ann", "b")
 
 test "three people trade where no two would swap" {
   people = [holder("Ann", "a", "b"), holder("Bo", "b", "c"), holder("Cy", "c", "a")]

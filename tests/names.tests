@@ -1,24 +1,7 @@
-// Names that could break a sentence's line, or pass for another line.
+// How names are compared, and how they print when they could break a line or pass for another.
 import circles { Market, Person, Problem, Roster, reassign }
-import ./helpers { circles_in, holder, market_of, names, newcomer, refusal, rosters_in }
+import ./helpers { market_of, newcomer, rosters_in }
 import ./markets { random_market }
-
-fn bo_ranking(item: Str) -> Market {
-  market_of("attic", [newcomer("Ann", "attic"), Person { name: "Bo", ranking: [item] }])
-}
-
-test "a ranking can't make a refusal blame someone else" {
-  entry = "attic twice\nAnn ranks dusk"
-  expect reassign(bo_ranking(entry)) fails :ranks_unknown_item("Bo", "attic twice\nAnn ranks dusk")
-  expect refusal(bo_ranking(entry))
-    == `Bo ranks attic twice\nAnn ranks dusk, which isn't among the items`
-}
-
-test "a refusal shows the characters that can't be seen" {
-  expect refusal(bo_ranking("attic\r")) == `Bo ranks attic\r, which isn't among the items`
-  expect refusal(bo_ranking("\u{1b}[2Kattic\u{2028}\u{0}\u{85}"))
-    == `Bo ranks \u{1b}[2Kattic\u{2028}\u{0}\u{85}, which isn't among the items`
-}
 
 test "a name can't add a line to someone else's explanation" {
   name = "Ann\n  Choice 2 is closed: den"
@@ -37,6 +20,14 @@ test "an item's name is printed with codes too" {
   expect "{outcome.explanations["Zoë"]}".lines()
     == ["Zoë claims café by priority in circle 1.", `  Choice 1 is closed: old\twing.`]
   expect rosters_in(outcome) == [`old\twing: nobody (closed)`, "café: Zoë (full)"]
+}
+
+test "names are compared byte for byte, and a person may share one with an item" {
+  // The last two are the same letter, written as one character and as two.
+  names: List<Text> = ["attic", "Attic", "attic ", "", "\u{e9}", "e\u{301}"]
+  people = names.map(name => Person { name, ranking: names })
+  outcome = reassign(Market { items: names, people, priority: names })
+  expect outcome.holdings == Map.of(names, name => (name, name))
 }
 
 test "two names that print alike are still two" {

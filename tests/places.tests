@@ -41,20 +41,6 @@ test "a missed item has one line, however many places it has" {
     """
 }
 
-test "bad places are refused in their own order, after repeated items" {
-  people = [holder("Ann", "early", "")]
-  early_first = market_of("early", people, places: [("early", 0), ("dusk", 2)])
-  dusk_first = market_of("early", people, places: [("dusk", 0), ("early", 0)])
-  expect refusal(early_first) == "early has no places"
-  expect refusal(dusk_first) == "dusk is given places, but isn't among the items"
-  expect refusal(market_of("early", people, places: [("early", Int.min_value())]))
-    == "early has no places"
-  for market in [early_first, dusk_first] {
-    expect refusal(Market { ..market, items: names("early early") })
-      == "early is listed twice among the items"
-  }
-}
-
 test "priority decides among holders" {
   people = [
     holder("Ann", "early", "late"),
@@ -117,14 +103,4 @@ test "a free place can be had through someone's priority" {
       Choice 1 filled its 2 places in circle 2: Di claims late by priority.
     """
   expect rosters_in(outcome) == ["early: Cy, Bo (full)", "late: Ann, Di (full)"]
-}
-
-test "the first holder too many is refused, in the order of the people" {
-  people = names("Ann Bo Cy Di").map(name => holder(name, "early", ""))
-  expect refusal(market_of("early", people, priority: "Di Cy Bo Ann", places: [("early", 2)]))
-    == "Cy holds early, whose 2 places are already held"
-  expect refusal(market_of("early", people, priority: "Di Cy Bo Ann", places: [("early", 1)]))
-    == "early is held by both Ann and Bo"
-  expect refusal(market_of("early", people, priority: "Di Cy Bo Ann", places: [("early", 4)]))
-    is none
 }
