@@ -11,14 +11,16 @@ pub module
 
 must not panic
 
+import ./check { check }
 import ./market as markets
 import ./outcome as outcomes
+import ./problem as problems
 import ./rules
 import ./search
 
 pub type Market = markets.Market
 pub type Person = markets.Person
-pub type Problem = markets.Problem
+pub type Problem = problems.Problem
 
 pub type Outcome = outcomes.Outcome
 pub type Circle = outcomes.Circle
@@ -39,5 +41,5 @@ pub fn reassign(market: Market) -> Outcome fails Problem {
   claim if succeeds { rules.is_outcome(market, result) }
   claim terminates
 
-  search.trade_all(market, markets.check(market))
+  search.trade_all(market, check(market))
 }

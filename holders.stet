@@ -1,7 +1,8 @@
 // Finds the holder that an item points at.
 
+import ./check { lists_priority }
 import ./ledger { Ledger, maps_agree }
-import ./market { Market, lists_priority }
+import ./market { Market }
 import ./rules { is_first_holder, is_unheld, turn }
 
 // Each item's holders, as positions in the market's `people`. The earliest in priority is last, so

@@ -7,9 +7,10 @@
 
 part proofs/search
 
+import ./check { lists_priority }
 import ./holders { Holders }
 import ./ledger { Ledger, is_circle, maps_agree }
-import ./market { Market, Person, lists_priority }
+import ./market { Market, Person }
 import ./misses { Misses, covers_choices, covers_one_more }
 import ./outcome { Explanation, Outcome, Right, Roster, Trade }
 import ./rules {
