@@ -1,8 +1,8 @@
 // Refuses a market that contradicts itself.
 
 import ./market {
-  Market, Person, count_holders, has_distinct_names, has_sound_holdings, has_sound_places,
-  has_sound_ranking, is_distinct, names_everyone_once,
+  Market, Person, count_holders, has_distinct_names, has_sound_closing, has_sound_holdings,
+  has_sound_places, has_sound_ranking, is_distinct, names_everyone_once,
 }
 import ./problem { Problem, stage }
 
@@ -27,7 +27,7 @@ internal fn check(market: Market) -> List<Size> fails Problem {
 
 fn item_set(market: Market) -> Set<Text> fails Problem {
   claim fails == not is_distinct(market.items)
-  claim if fails problem { market.has_problem(problem) and stage(problem) == 1 }
+  claim if fails problem { market.has_problem(problem) and stage(problem) is :items }
   claim if succeeds { lists_items(result, market.items) }
 
   var seen = Set<Text>()
@@ -41,7 +41,7 @@ fn item_set(market: Market) -> Set<Text> fails Problem {
 fn check_places(market: Market, items: Set<Text>) fails Problem {
   proved require lists_items(items, market.items)
   claim fails == not has_sound_places(market.places, market.items)
-  claim if fails problem { market.has_problem(problem) and stage(problem) == 2 }
+  claim if fails problem { market.has_problem(problem) and stage(problem) is :places }
 
   for item, count in market.places {
     if not items.has(item) { fail :places_for_unknown_item(item) }
@@ -51,8 +51,8 @@ fn check_places(market: Market, items: Set<Text>) fails Problem {
 
 fn check_closed(market: Market, items: Set<Text>) fails Problem {
   proved require lists_items(items, market.items)
-  claim fails == any item in market.closed { not market.items.has(item) }
-  claim if fails problem { market.has_problem(problem) and stage(problem) == 3 }
+  claim fails == not has_sound_closing(market.closed, market.items)
+  claim if fails problem { market.has_problem(problem) and stage(problem) is :closed }
 
   for item in market.closed {
     if not items.has(item) { fail :closes_unknown_item(item) }
@@ -61,7 +61,7 @@ fn check_closed(market: Market, items: Set<Text>) fails Problem {
 
 fn positions_by_name(market: Market) -> Map<Text, Size> fails Problem {
   claim fails == not has_distinct_names(market.people)
-  claim if fails problem { market.has_problem(problem) and stage(problem) == 4 }
+  claim if fails problem { market.has_problem(problem) and stage(problem) is :people }
   claim if succeeds { lists_positions(result, market.people) }
 
   var positions = Map<Text, Size>()
@@ -77,7 +77,7 @@ fn check_holdings(market: Market, items: Set<Text>) fails Problem {
   proved require lists_items(items, market.items) and has_distinct_names(market.people)
   proved require has_sound_places(market.places, market.items)
   claim fails == not has_sound_holdings(market)
-  claim if fails problem { market.has_problem(problem) and stage(problem) == 5 }
+  claim if fails problem { market.has_problem(problem) and stage(problem) is :holdings }
 
   var counts = Map<Str, Int>()
   for position, person in market.people {
@@ -105,7 +105,7 @@ fn check_holdings(market: Market, items: Set<Text>) fails Problem {
 fn check_ranking(market: Market, person: Person, items: Set<Text>) fails Problem {
   proved require lists_items(items, market.items) and market.people.has(person)
   claim fails == not has_sound_ranking(person, market.items)
-  claim if fails problem { market.has_problem(problem) and stage(problem) == 6 }
+  claim if fails problem { market.has_problem(problem) and stage(problem) is :rankings }
 
   var seen = Set<Str>()
   for place, item in person.ranking {
@@ -119,7 +119,7 @@ fn check_ranking(market: Market, person: Person, items: Set<Text>) fails Problem
 fn priority_positions(market: Market, positions: Map<Text, Size>) -> List<Size> fails Problem {
   proved require lists_positions(positions, market.people)
   claim fails == not names_everyone_once(market.priority, market.people)
-  claim if fails problem { market.has_problem(problem) and stage(problem) == 7 }
+  claim if fails problem { market.has_problem(problem) and stage(problem) is :priority }
   claim if succeeds { lists_priority(result, market) }
 
   var order = List<Size>(), seen = Set<Text>()

@@ -6,7 +6,7 @@ part of market
 pub spec fn Market.is_consistent(self) -> Bool {
   is_distinct(@items)
     and has_sound_places(@places, @items)
-    and (every item in @closed { @items.has(item) })
+    and has_sound_closing(@closed, @items)
     and has_distinct_names(@people)
     and has_sound_holdings(self)
     and (every person in @people { has_sound_ranking(person, @items) })
@@ -21,6 +21,10 @@ pub spec fn is_distinct(names: [Text]) -> Bool {
 
 pub spec fn has_sound_places(places: Map<Text, Int>, items: [Text]) -> Bool {
   every item, count in places { items.has(item) and count >= 1 }
+}
+
+pub spec fn has_sound_closing(closed: Set<Text>, items: [Text]) -> Bool {
+  every item in closed { items.has(item) }
 }
 
 pub spec fn has_distinct_names(people: [Person]) -> Bool {
@@ -92,7 +96,7 @@ pub spec fn Market.has_problem(self, problem: Problem) -> Bool {
 // Whether the market has no problem that belongs to an earlier stage than this one.
 pub spec fn Market.has_nothing_before(self, problem: Problem) -> Bool {
   every other: Problem {
-    if @has_problem(other) { stage(problem) <= stage(other) }
+    if @has_problem(other) { Int(stage(problem)) <= Int(stage(other)) }
   }
 }
 

@@ -43,16 +43,17 @@ Problem is Shown {
   }
 }
 
-// The items are checked first, then their places, the closed items, the people, their holdings,
-// their rankings and the priority.
-pub spec fn stage(problem: Problem) -> Int {
+// The parts of a market, in the order in which they're checked.
+pub type Stage = items | places | closed | people | holdings | rankings | priority
+
+pub spec fn stage(problem: Problem) -> Stage {
   match problem {
-    :repeated_item(_) => 1
-    :places_for_unknown_item(_) | :no_places(_) => 2
-    :closes_unknown_item(_) => 3
-    :repeated_person(_) => 4
-    :holds_unknown_item(_, _) | :two_holders(_, _, _) | :too_many_holders(_, _, _) => 5
-    :ranks_unknown_item(_, _) | :ranks_item_twice(_, _) => 6
-    :unknown_in_priority(_) | :repeated_in_priority(_) | :missing_from_priority(_) => 7
+    :repeated_item(_) => :items
+    :places_for_unknown_item(_) | :no_places(_) => :places
+    :closes_unknown_item(_) => :closed
+    :repeated_person(_) => :people
+    :holds_unknown_item(_, _) | :two_holders(_, _, _) | :too_many_holders(_, _, _) => :holdings
+    :ranks_unknown_item(_, _) | :ranks_item_twice(_, _) => :rankings
+    :unknown_in_priority(_) | :repeated_in_priority(_) | :missing_from_priority(_) => :priority
   }
 }
