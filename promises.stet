@@ -23,15 +23,7 @@ pub proof fn nobody_is_worse_off(market: Market, person: Person) {
     rank(person, outcome.holdings.get(person.name)) <= rank(person, person.holds)
   }
 
-  if reassign(market) returns outcome {
-    prove every ledger: Ledger {
-      if is_run(market, ledger, outcome) {
-        rank(person, outcome.holdings.get(person.name)) <= rank(person, person.holds)
-      }
-    } by {
-      gets_best_remaining(market, ledger, person)
-    }
-  }
+  if reassign(market) returns outcome { run_hurts_nobody(market, outcome, person) }
 }
 
 // The same promise without `rank`, so that a slip in that can't hide a loss. A holder ends up with
@@ -51,38 +43,20 @@ pub proof fn every_move_was_asked_for(market: Market, person: Person) {
 pub proof fn nobody_moves_into_a_closed_item(market: Market) {
   claim if reassign(market) returns outcome { respects_closing(market, outcome.holdings) }
 
-  if reassign(market) returns outcome {
-    prove every ledger: Ledger {
-      if is_run(market, ledger, outcome) { respects_closing(market, outcome.holdings) }
-    } by {
-      prove every _, trade in ledger.by_person { is_allowed(market, ledger, trade) }
-    }
-  }
+  if reassign(market) returns outcome { run_respects_closing(market, outcome) }
 }
 
 // Whoever stays in a closed item keeps their own place, so none of its places changes hands.
 pub proof fn no_closed_item_is_traded(market: Market) {
   claim if reassign(market) returns outcome { only_keeps_closed_items(market, outcome) }
 
-  if reassign(market) returns outcome {
-    prove every ledger: Ledger {
-      if is_run(market, ledger, outcome) { only_keeps_closed_items(market, outcome) }
-    } by {
-      run_only_keeps_closed_items(market, ledger, outcome)
-    }
-  }
+  if reassign(market) returns outcome { run_only_keeps_closed_items(market, outcome) }
 }
 
 pub proof fn no_item_has_too_many_holders(market: Market) {
   claim if reassign(market) returns outcome { is_allocation(market, outcome.holdings) }
 
-  if reassign(market) returns outcome {
-    prove every ledger: Ledger {
-      if is_run(market, ledger, outcome) { is_allocation(market, outcome.holdings) }
-    } by {
-      run_allocates(market, ledger, outcome)
-    }
-  }
+  if reassign(market) returns outcome { run_allocates(market, outcome) }
 }
 
 // The same promise for an item with one place, without any counting.
@@ -105,16 +79,7 @@ pub proof fn every_roster_is_right(market: Market, position: Size) {
       and is_right_roster(market, outcome, market.items[position], outcome.rosters[position])
   }
 
-  if reassign(market) returns outcome {
-    prove every ledger: Ledger {
-      if is_run(market, ledger, outcome) {
-        outcome.rosters.size == market.items.size
-          and is_right_roster(market, outcome, market.items[position], outcome.rosters[position])
-      }
-    } by {
-      run_fills_roster(market, ledger, outcome, position)
-    }
-  }
+  if reassign(market) returns outcome { run_fills_roster(market, outcome, position) }
 }
 
 // Any other way to share out the items that helps someone also hurts someone, unless it moves
@@ -127,15 +92,7 @@ pub proof fn no_further_trade_helps(market: Market, other: Map<Text, Text>) {
     }
   }
 
-  if reassign(market) returns outcome {
-    prove every ledger: Ledger {
-      if is_run(market, ledger, outcome) and not helps_someone(market, other, outcome.holdings) {
-        not helps_someone(market, outcome.holdings, other)
-      }
-    } by {
-      run_is_efficient(market, ledger, outcome, other)
-    }
-  }
+  if reassign(market) returns outcome { run_is_efficient(market, outcome, other) }
 }
 
 // Whatever ranking one person reports, they get nothing that their true ranking puts higher.
@@ -160,18 +117,8 @@ pub proof fn misreporting_together_never_pays(market: Market, misreported: Marke
       or every name: Text { dishonest.holdings.get(name) == honest.holdings.get(name) }
   }
 
-  if reassign(market) returns honest
-      and reassign(misreported) returns dishonest
-      and not hurts_a_liar(market, misreported, honest.holdings, dishonest.holdings) {
-    prove every real: Ledger {
-      every lied: Ledger {
-        if is_run(market, real, honest) and is_run(misreported, lied, dishonest) {
-          every name: Text { dishonest.holdings.get(name) == honest.holdings.get(name) }
-        }
-      }
-    } by {
-      Runs { market, misreported, real, lied }.nothing_changes()
-    }
+  if reassign(market) returns honest and reassign(misreported) returns dishonest {
+    runs_agree(market, misreported, honest, dishonest)
   }
 }
 
@@ -179,13 +126,7 @@ pub proof fn every_miss_is_explained(market: Market, person: Person) {
   require market.people.has(person)
   claim if reassign(market) returns outcome { is_explained(market, outcome, person) }
 
-  if reassign(market) returns outcome {
-    prove every ledger: Ledger {
-      if is_run(market, ledger, outcome) { is_explained(market, outcome, person) }
-    } by {
-      run_explains(market, ledger, outcome, person)
-    }
-  }
+  if reassign(market) returns outcome { run_explains(market, outcome, person) }
 }
 
 // An explanation says that the person's item is closed exactly when it is.
@@ -233,19 +174,7 @@ pub proof fn every_missed_item_is_full(market: Market, person: Person, item: Tex
     holders_of(outcome.holdings, item).size == market.places_of(item)
   }
 
-  if reassign(market) returns outcome
-      and rank(person, item) < rank(person, outcome.holdings.get(person.name)) {
-    prove every ledger: Ledger {
-      if is_run(market, ledger, outcome) {
-        holders_of(outcome.holdings, item).size == market.places_of(item)
-      }
-    } by {
-      // It's open, so it was taken.
-      gets_best_remaining(market, ledger, person)
-      fills_at_its_places(market, ledger, item)
-      run_counts_holders(market, ledger, outcome, item)
-    }
-  }
+  if reassign(market) returns outcome { run_fills_missed_item(market, outcome, person, item) }
 }
 
 // Whether a roster names just an item's holders, once each, its other places are free, and it

@@ -56,6 +56,22 @@ spec fn Runs.trades_at(self, name: Text, time: Int) -> Bool {
   @lied.by_person.get(name) is some(trade) and trade.circle == time
 }
 
+// This is what the promise cites, so it's about every two ledgers that give these outcomes.
+proof fn runs_agree(market: Market, misreported: Market, honest: Outcome, dishonest: Outcome) {
+  require differs_only_in_rankings(market, misreported)
+  claim every real: Ledger {
+    every lied: Ledger {
+      if is_run(market, real, honest)
+          and is_run(misreported, lied, dishonest)
+          and not hurts_a_liar(market, misreported, honest.holdings, dishonest.holdings) {
+        every name: Text { dishonest.holdings.get(name) == honest.holdings.get(name) }
+      }
+    }
+  } by {
+    Runs { market, misreported, real, lied }.nothing_changes()
+  }
+}
+
 proof fn Runs.nothing_changes(self) {
   require @are_complete()
   claim every name: Text { item_of(@lied, name) == item_of(@real, name) }

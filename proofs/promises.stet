@@ -1,4 +1,7 @@
 // Why trading by the rules keeps the promises about a single outcome.
+//
+// `reassign` only says that some ledger records a run with its outcome. So the lemmas that the
+// promises cite, whose names begin with `run_`, are about every such ledger.
 part of promises
 
 spec fn is_complete(market: Market, ledger: Ledger) -> Bool {
@@ -30,30 +33,53 @@ proof fn gets_best_remaining(market: Market, ledger: Ledger, person: Person) {
   holder_trades_first(market, ledger, person)
 }
 
-proof fn run_allocates(market: Market, ledger: Ledger, outcome: Outcome) {
-  require is_run(market, ledger, outcome)
-  claim is_allocation(market, outcome.holdings)
-
-  prove every name, trade in ledger.by_person {
-    market.items.has(trade.item)
-      and market.priority.has(name)
-      and holders_of(outcome.holdings, trade.item).size <= market.places_of(trade.item)
+proof fn run_hurts_nobody(market: Market, outcome: Outcome, person: Person) {
+  require market.people.has(person)
+  claim every ledger: Ledger {
+    if is_run(market, ledger, outcome) {
+      rank(person, outcome.holdings.get(person.name)) <= rank(person, person.holds)
+    }
   } by {
-    prove is_allowed(market, ledger, trade)
-    fills_at_its_places(market, ledger, trade.item)
-    run_counts_holders(market, ledger, outcome, trade.item)
+    gets_best_remaining(market, ledger, person)
   }
 }
 
-proof fn run_only_keeps_closed_items(market: Market, ledger: Ledger, outcome: Outcome) {
-  require is_run(market, ledger, outcome)
-  claim only_keeps_closed_items(market, outcome)
-
-  maps_agree(ledger)
-  prove every _, trade in ledger.by_person {
-    if market.closed.has(trade.item) { trade.offered_by == trade.person and trade.right is :holder }
+proof fn run_allocates(market: Market, outcome: Outcome) {
+  claim every ledger: Ledger {
+    if is_run(market, ledger, outcome) { is_allocation(market, outcome.holdings) }
   } by {
-    keeps_own_place(market, ledger, trade)
+    prove every name, trade in ledger.by_person {
+      market.items.has(trade.item)
+        and market.priority.has(name)
+        and holders_of(outcome.holdings, trade.item).size <= market.places_of(trade.item)
+    } by {
+      prove is_allowed(market, ledger, trade)
+      fills_at_its_places(market, ledger, trade.item)
+      counts_holders(market, ledger, outcome, trade.item)
+    }
+  }
+}
+
+proof fn run_respects_closing(market: Market, outcome: Outcome) {
+  claim every ledger: Ledger {
+    if is_run(market, ledger, outcome) { respects_closing(market, outcome.holdings) }
+  } by {
+    prove every _, trade in ledger.by_person { is_allowed(market, ledger, trade) }
+  }
+}
+
+proof fn run_only_keeps_closed_items(market: Market, outcome: Outcome) {
+  claim every ledger: Ledger {
+    if is_run(market, ledger, outcome) { only_keeps_closed_items(market, outcome) }
+  } by {
+    maps_agree(ledger)
+    prove every _, trade in ledger.by_person {
+      if market.closed.has(trade.item) {
+        trade.offered_by == trade.person and trade.right is :holder
+      }
+    } by {
+      keeps_own_place(market, ledger, trade)
+    }
   }
 }
 
@@ -90,7 +116,7 @@ proof fn fits_in(names: [Text], all: [Text]) {
   pigeonhole(names, name => name, all)
 }
 
-proof fn run_counts_holders(market: Market, ledger: Ledger, outcome: Outcome, item: Text) {
+proof fn counts_holders(market: Market, ledger: Ledger, outcome: Outcome, item: Text) {
   require is_run(market, ledger, outcome)
   claim holders_of(outcome.holdings, item).size == ledger.takers(item).size
 
@@ -99,29 +125,46 @@ proof fn run_counts_holders(market: Market, ledger: Ledger, outcome: Outcome, it
   fits_in(holders_of(outcome.holdings, item), winners(ledger, item))
 }
 
-proof fn run_fills_roster(market: Market, ledger: Ledger, outcome: Outcome, position: Size) {
-  require is_run(market, ledger, outcome) and position < market.items.size
-  claim outcome.rosters.size == market.items.size
-    and is_right_roster(market, outcome, market.items[position], outcome.rosters[position])
-
-  winners_hold_it(ledger, market.items[position])
-  fills_at_its_places(market, ledger, market.items[position])
+proof fn run_fills_missed_item(market: Market, outcome: Outcome, person: Person, item: Text) {
+  require market.people.has(person) and not market.closed.has(item)
+  claim every ledger: Ledger {
+    if is_run(market, ledger, outcome)
+        and rank(person, item) < rank(person, outcome.holdings.get(person.name)) {
+      holders_of(outcome.holdings, item).size == market.places_of(item)
+    }
+  } by {
+    // It's open, so it was taken.
+    gets_best_remaining(market, ledger, person)
+    fills_at_its_places(market, ledger, item)
+    counts_holders(market, ledger, outcome, item)
+  }
 }
 
-proof fn run_is_efficient(
-  market: Market,
-  ledger: Ledger,
-  outcome: Outcome,
-  other: Map<Text, Text>,
-) {
-  require is_run(market, ledger, outcome) and is_allocation(market, other)
-  require respects_closing(market, other) and not helps_someone(market, other, outcome.holdings)
-  claim not helps_someone(market, outcome.holdings, other)
-
-  prove every person in market.people {
-    other.get(person.name) == item_of(ledger, person.name)
+proof fn run_fills_roster(market: Market, outcome: Outcome, position: Size) {
+  require position < market.items.size
+  claim every ledger: Ledger {
+    if is_run(market, ledger, outcome) {
+      outcome.rosters.size == market.items.size
+        and is_right_roster(market, outcome, market.items[position], outcome.rosters[position])
+    }
   } by {
-    keeps_same_item(market, ledger, other, person)
+    winners_hold_it(ledger, market.items[position])
+    fills_at_its_places(market, ledger, market.items[position])
+  }
+}
+
+proof fn run_is_efficient(market: Market, outcome: Outcome, other: Map<Text, Text>) {
+  require is_allocation(market, other) and respects_closing(market, other)
+  claim every ledger: Ledger {
+    if is_run(market, ledger, outcome) and not helps_someone(market, other, outcome.holdings) {
+      not helps_someone(market, outcome.holdings, other)
+    }
+  } by {
+    prove every person in market.people {
+      other.get(person.name) == item_of(ledger, person.name)
+    } by {
+      keeps_same_item(market, ledger, other, person)
+    }
   }
 }
 
@@ -154,28 +197,30 @@ proof fn keeps_same_item(market: Market, ledger: Ledger, other: Map<Text, Text>,
   }
 }
 
-proof fn run_explains(market: Market, ledger: Ledger, outcome: Outcome, person: Person) {
-  require is_run(market, ledger, outcome) and market.people.has(person)
-  claim is_explained(market, outcome, person)
-
-  maps_agree(ledger)
-  gets_best_remaining(market, ledger, person)
-  prove every _, trade in ledger.by_person { took_place(outcome, trade) }
-  prove every item: Text {
-    if ledger.filled_by(item) is some(last) {
-      last.item == item and ledger.has(last) and is_last_for_its_item(outcome, last)
-    }
+proof fn run_explains(market: Market, outcome: Outcome, person: Person) {
+  require market.people.has(person)
+  claim every ledger: Ledger {
+    if is_run(market, ledger, outcome) { is_explained(market, outcome, person) }
   } by {
-    prove ledger.has_in_order(item)
-  }
-
-  if outcome.explanations.get(person.name) is some(explanation) {
-    prove every trade in explanation.missed {
-      ledger.has(trade) and trade.circle < circle_of(ledger, person.name)
+    maps_agree(ledger)
+    gets_best_remaining(market, ledger, person)
+    prove every _, trade in ledger.by_person { took_place(outcome, trade) }
+    prove every item: Text {
+      if ledger.filled_by(item) is some(last) {
+        last.item == item and ledger.has(last) and is_last_for_its_item(outcome, last)
+      }
     } by {
-      place = rank(person, trade.item)
-      prove place < rank(person, item_of(ledger, person.name))
-      prove is_gone(market, ledger, person, person.ranking[place], circle_of(ledger, person.name))
+      prove ledger.has_in_order(item)
+    }
+
+    if outcome.explanations.get(person.name) is some(explanation) {
+      prove every trade in explanation.missed {
+        ledger.has(trade) and trade.circle < circle_of(ledger, person.name)
+      } by {
+        place = rank(person, trade.item)
+        prove place < rank(person, item_of(ledger, person.name))
+        prove is_gone(market, ledger, person, person.ranking[place], circle_of(ledger, person.name))
+      }
     }
   }
 }
