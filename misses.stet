@@ -100,7 +100,7 @@ internal fn reasons(trades: [Frozen<Trade>], closed: [ClosedChoice]) -> List<Rea
 }
 
 // Whether each reason is about the choice at its position, and calls it closed just if it is.
-internal spec fn are_reasons(
+spec fn are_reasons(
   merged: [Reason],
   ranking: [Text],
   closed_items: Set<Text>,

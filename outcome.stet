@@ -3,7 +3,7 @@
 part sentences
 
 import ./lines { has_lines, is_one_line, joins_into_one_line, one_line }
-import ./misses { reasons }
+import ./misses { covers_choices, reasons }
 
 pub data Outcome {
   // Each person's item after trading. A newcomer who got nothing isn't here.

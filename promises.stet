@@ -9,7 +9,7 @@ import ./circles { Market, Outcome, Person, Roster, reassign }
 import ./ledger { Ledger, is_circle, maps_agree, next_seat, offerer_trades_too, offers_once }
 import ./lines { has_lines }
 import ./market { is_distinct }
-import ./misses { are_reasons, covers_choices, reasons }
+import ./misses { covers_choices }
 import ./outcome { Trade }
 import ./rules {
   fills_at_its_places, follows_rules, has_left, has_traded, holder_trades_first, is_allowed,
@@ -154,20 +154,28 @@ pub proof fn every_miss_is_explained(market: Market, person: Person) {
   if reassign(market) returns outcome { run_explains(market, outcome, person) }
 }
 
-// An explanation prints a line for each of its `reasons`, and numbers them in order.
+// The next two are parts of that promise, for a caller who needs just one of them.
+
+// The reason for each missed choice is found at that choice's position, once the choices above it
+// that are in the other list are left out.
 pub proof fn every_miss_keeps_its_number(market: Market, person: Person) {
   require market.people.has(person)
   claim if reassign(market) returns outcome {
+    count = rank(person, outcome.holdings.get(person.name))
     outcome.explanations.get(person.name) is some(explanation)
-      and reasons(explanation.missed, explanation.closed).size
-        == rank(person, outcome.holdings.get(person.name))
-      and are_reasons(
-        reasons(explanation.missed, explanation.closed),
-        person.ranking,
-        market.closed,
-        explanation.missed,
-      )
+      and explanation.missed.size + explanation.closed.size == count
+      and every position in 0..count {
+        item = person.ranking[position]
+        closed_above = person.ranking[..position].count(each => market.closed.has(each))
+        if market.closed.has(item) {
+          explanation.closed.get(closed_above)?.position == position
+        } else {
+          explanation.missed.get(position - closed_above)?.item == item
+        }
+      }
   }
+
+  every_miss_is_explained(market, person)
 }
 
 // An explanation says that the person's item is closed exactly when it is.
@@ -178,6 +186,8 @@ pub proof fn staying_in_a_closed_item_is_explained(market: Market, person: Perso
       and explanation.stays_in_closed_item
         == (outcome.holdings.get(person.name) is some(item) and market.closed.has(item))
   }
+
+  every_miss_is_explained(market, person)
 }
 
 // Whatever the names, an explanation prints as one line, and one more for each missed choice.
@@ -185,10 +195,10 @@ pub proof fn no_name_adds_a_line(market: Market, person: Person) {
   require market.people.has(person)
   claim if reassign(market) returns outcome {
     outcome.explanations.get(person.name) is some(explanation)
-      and reasons(explanation.missed, explanation.closed).size
-        == rank(person, outcome.holdings.get(person.name))
       and has_lines("{explanation}", 1 + rank(person, outcome.holdings.get(person.name)))
   }
+
+  every_miss_is_explained(market, person)
 }
 
 // 5. The terms that the promises use.
@@ -283,14 +293,15 @@ pub spec fn is_right_roster(market: Market, outcome: Outcome, item: Text, roster
     and roster.is_closed == market.closed.has(item)
 }
 
-// Whether a person's explanation names what they got, and each closed item that they ranked higher.
-// For each open one, it has a trade that gave it to someone else in an earlier circle, and was the
-// last to give it to anyone.
+// Whether a person's explanation names what they got, says whether that's closed, and names each
+// closed item that they ranked higher. For each open one, it has a trade that gave it to someone
+// else in an earlier circle, and was the last to give it to anyone.
 pub spec fn is_explained(market: Market, outcome: Outcome, person: Person) -> Bool {
   explanation = outcome.explanations.get(person.name) else return false
   got = outcome.holdings.get(person.name)
   explanation.got?.item == got
     and (if explanation.got is some(own) { own.person == person.name and took_place(outcome, own) })
+    and explanation.stays_in_closed_item == (got is some(item) and market.closed.has(item))
     and explanation.missed.size + explanation.closed.size == rank(person, got)
     and covers_choices(person.ranking, market.closed, explanation.missed, explanation.closed)
     and every trade in explanation.missed {

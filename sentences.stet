@@ -29,6 +29,15 @@ Explanation is Shown {
   fn text(self) -> Text {
     claim has_lines(result, 1 + reasons(@missed, @closed).size)
 
+    // If its lists cover a ranking, as they do in an outcome, every entry gets a line.
+    claim every ranking: List<Text> {
+      every closed_items: Set<Text> {
+        if covers_choices(ranking, closed_items, @missed, @closed) {
+          has_lines(result, 1 + @missed.size + @closed.size)
+        }
+      }
+    }
+
     var text = @first_line()
     for position, reason in reasons(@missed, @closed) {
       invariant has_lines(text, 1 + position)
