@@ -15,8 +15,9 @@ import ./check { check }
 import ./market as markets
 import ./outcome as outcomes
 import ./problem as problems
+import ./report { report }
 import ./rules
-import ./search
+import ./search { trade_all }
 
 pub type Market = markets.Market
 pub type Person = markets.Person
@@ -41,5 +42,7 @@ pub fn reassign(market: Market) -> Outcome fails Problem {
   claim if succeeds { rules.is_outcome(market, result) }
   claim terminates
 
-  search.trade_all(market, check(market))
+  priority = check(market)
+  (ledger, misses) = trade_all(market, priority)
+  report(market, ledger, misses)
 }

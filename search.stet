@@ -12,11 +12,11 @@ import ./holders { Holders }
 import ./ledger { Ledger, is_circle, maps_agree }
 import ./market { Market, Person }
 import ./misses { Misses, covers_choices, covers_one_more }
-import ./outcome { Explanation, Outcome, Right, Roster, Trade }
+import ./outcome { Trade }
+import ./report { lists_all_misses }
 import ./rules {
-  explains, fills_at_its_places, follows_rules, has_left, holder_trades_first, is_allowed,
-  is_finished, is_first, is_first_holder, is_gone, is_outcome, is_rightly_offered, is_roster,
-  is_unheld, item_of, past_is_kept, rank, reports,
+  fills_at_its_places, follows_rules, holder_trades_first, is_allowed, is_finished, is_first,
+  is_first_holder, is_gone, is_rightly_offered, is_unheld, past_is_kept, rank,
 }
 
 // A person is a position in the market's `people`.
@@ -29,11 +29,12 @@ type Search {
   misses: List<Misses>,
 }
 
-// Trades until everyone has left. Someone who joined an earlier path has left already.
-internal fn trade_all(market: Market, priority: [Size]) -> Outcome {
+// Trades until everyone has left. Returns the circles, and the choices that each person missed.
+internal fn trade_all(market: Market, priority: [Size]) -> (Ledger, List<Misses>) {
   proved require market.is_consistent() and lists_priority(priority, market)
   claim terminates
-  claim is_outcome(market, result)
+  claim follows_rules(market, result.0) and is_finished(market, result.0)
+  claim lists_all_misses(market, result.0, result.1)
 
   count = market.people.size
   var search = Search { joined_at: List.filled(count, none), misses: List.filled(count, Misses {}) }
@@ -43,14 +44,14 @@ internal fn trade_all(market: Market, priority: [Size]) -> Outcome {
     invariant search.is_sound(market) and search.path.is_empty()
     invariant every earlier in priority[..turn] { search.joined_at[earlier] is not none }
 
+    // Someone who joined an earlier path has left already.
     if search.joined_at[first] is none { search.follow_from(market, edit holders, first) }
   }
 
-  spec ledger = search.ledger
-  prove follows_rules(market, ledger) and is_finished(market, ledger)
-  outcome = search.into_outcome(market)
-  prove reports(market, ledger, outcome)
-  outcome
+  prove every joined in search.joined_at { joined is not none }
+  proof maps_agree(search.ledger)
+  Search { ledger, misses, .. } = take search
+  (ledger, misses)
 }
 
 // Trades circles until the first person in priority has left.
@@ -71,62 +72,6 @@ fn Search.follow_from(edit self, market: Market, edit holders: Holders, first: S
 
     @step(market, edit holders)
   }
-}
-
-fn Search.into_outcome(take self, market: Market) -> Outcome {
-  proved require @is_sound(market) and @path.is_empty()
-  proved require every joined in @joined_at { joined is not none }
-  claim reports(market, old @ledger, result)
-
-  proof maps_agree(@ledger)
-  prove every position, person in market.people {
-    @misses[position].count() == rank(person, item_of(@ledger, person.name))
-  }
-
-  prove every name, trade in @ledger.by_person {
-    any person in market.people { person.name == name }
-  } by {
-    prove is_allowed(market, @ledger, trade)
-  }
-
-  Search { ledger, misses, .. } = take self
-  var holdings = Map<Text, Text>(), explanations = Map<Text, Explanation>()
-  for position, own in take misses {
-    invariant every name, item in holdings { item_of(ledger, name) == item }
-    invariant every name, _ in explanations { market.has_person(name) }
-    invariant every person in market.people[..position] {
-      holdings.get(person.name) == item_of(ledger, person.name)
-        and explanations.get(person.name) is some(explanation)
-        and explains(market, ledger, person, explanation)
-    }
-
-    name = market.people[position].name
-    got = ledger.by_person.get(name)?.value
-    if got is some(trade) { holdings[name] = trade.item }
-    stays_in_closed_item = got is some(trade) and market.closed.has(trade.item)
-    Misses { trades, closed } = take own
-    explanations[name] = Explanation {
-      person: name,
-      got,
-      missed: trades,
-      closed,
-      stays_in_closed_item,
-    }
-  }
-
-  vacant = market.items.filter(item => not ledger.by_item.has(item) and not market.closed.has(item))
-  rosters = market.items.map(item => roster_of(market, ledger, item))
-  Outcome { holdings, circles: ledger.circles, explanations, vacant, rosters }
-}
-
-fn roster_of(market: Market, ledger: Ledger, item: Str) -> Roster {
-  proved require market.places_of(item) >= 1
-  claim is_roster(market, ledger, item, result)
-
-  places = market.count_places(item)
-  is_closed = market.closed.has(item)
-  trades = ledger.by_item.get(item) else return Roster { item, people: [], free: places, is_closed }
-  Roster { item, people: trades.map(trade => trade.person), free: places - trades.size, is_closed }
 }
 
 fn Search.join(edit self, person: Size) {
