@@ -108,8 +108,8 @@ fn check_ranking(market: Market, person: Person, items: Set<Text>) fails Problem
   claim if fails problem { market.has_problem(problem) and stage(problem) is :rankings }
 
   var seen = Set<Str>()
-  for place, item in person.ranking {
-    invariant every earlier in seen { person.ranking[..place].has(earlier) }
+  for position, item in person.ranking {
+    invariant every earlier in seen { person.ranking[..position].has(earlier) }
 
     if not items.has(item) { fail :ranks_unknown_item(person.name, item) }
     if not seen.add(item) { fail :ranks_item_twice(person.name, item) }

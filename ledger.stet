@@ -11,15 +11,17 @@ internal data Ledger {
 }
 
 // The trades that have taken an item's places, in the order of their circles.
-internal spec fn Ledger.takers(self, item: Text) -> [Frozen<Trade>] { @by_item.get(item) else [] }
+internal spec fn Ledger.trades_for(self, item: Text) -> [Frozen<Trade>] {
+  @by_item.get(item) else []
+}
 
 // The trade that took an item's last place, or none if the item remains.
 internal spec fn Ledger.filled_by(self, item: Text) -> Frozen<Trade>? {
-  last = @takers(item).last() else return none
-  if @takers(item).size == last.places { last } else { none }
+  last = @trades_for(item).last() else return none
+  if @trades_for(item).size == last.places { last } else { none }
 }
 
-internal fn Ledger.last_place(self, item: Str) -> Frozen<Trade>? {
+internal fn Ledger.filling_trade(self, item: Str) -> Frozen<Trade>? {
   claim result == @filled_by(item)
 
   trades = try @by_item.get(item)
@@ -28,10 +30,10 @@ internal fn Ledger.last_place(self, item: Str) -> Frozen<Trade>? {
 }
 
 internal spec fn Ledger.has_room_for(self, trade: Trade) -> Bool {
-  @filled_by(trade.item) is none and @takers(trade.item).size < trade.places
+  @filled_by(trade.item) is none and @trades_for(trade.item).size < trade.places
 }
 
-// Whether some trades form one closed loop, with no person or item in it twice.
+// Whether some trades form one loop, with no person or item in it twice.
 internal spec fn is_circle(trades: [Trade], number: Int) -> Bool {
   trades.size > 0 and every seat, trade in trades {
     trade.circle == number
@@ -46,7 +48,7 @@ internal spec fn next_seat(seat: Int, seats: Int) -> Int {
   if seat + 1 < seats { seat + 1 } else { 0 }
 }
 
-// Whether each circle is closed, and the two maps hold just the circles' trades.
+// Whether each circle is a loop, and the two maps hold just the circles' trades.
 internal spec fn Ledger.is_indexed(self) -> Bool {
   opaque
 
@@ -57,18 +59,18 @@ internal spec fn Ledger.is_indexed(self) -> Bool {
     and every item: Text { @has_in_order(item) }
 }
 
-// Whether an item's takers are trades for it, one to a circle, and no more than it has places.
+// Whether an item's trades are really for it, one to a circle, and no more than it has places.
 internal spec fn Ledger.has_in_order(self, item: Text) -> Bool {
-  every place, trade in @takers(item) {
+  every position, trade in @trades_for(item) {
     trade.item == item
       and @by_person.get(trade.person) == trade
-      and place < trade.places
-      and every earlier in 0..place { @takers(item)[earlier].circle < trade.circle }
+      and position < trade.places
+      and every earlier in 0..position { @trades_for(item)[earlier].circle < trade.circle }
   }
 }
 
 internal spec fn Ledger.has(self, trade: Trade) -> Bool {
-  @by_person.get(trade.person) is some(kept) and kept == trade and @takers(trade.item).has(kept)
+  @by_person.get(trade.person) is some(kept) and kept == trade and @trades_for(trade.item).has(kept)
 }
 
 spec fn Ledger.lists(self, trade: Trade) -> Bool {
@@ -107,7 +109,7 @@ internal fn Ledger.record(edit self, take trades: List<Trade>) {
     invariant every name, each in @by_person { each.person == name }
     invariant every item: Text { @has_in_order(item) }
     invariant every item: Text {
-      @takers(item) == (old self).takers(item)
+      @trades_for(item) == (old self).trades_for(item)
         or any earlier in trades[..seat] { earlier.item == item }
     }
 
@@ -123,19 +125,19 @@ internal fn Ledger.record(edit self, take trades: List<Trade>) {
 fn Ledger.index(edit self, trade: Frozen<Trade>) {
   proved require every item: Text { @has_in_order(item) }
   proved require every _, each in @by_person { @has(each) }
-  proved require not @by_person.has(trade.person) and @takers(trade.item).size < trade.places
-  proved require every earlier in @takers(trade.item) { earlier.circle < trade.circle }
+  proved require not @by_person.has(trade.person) and @trades_for(trade.item).size < trade.places
+  proved require every earlier in @trades_for(trade.item) { earlier.circle < trade.circle }
   claim every item: Text { @has_in_order(item) }
   claim every _, each in @by_person { @has(each) }
   claim every item: Text {
-    item == trade.item or @takers(item) == (old self).takers(item)
+    item == trade.item or @trades_for(item) == (old self).trades_for(item)
   }
 
   @by_person[trade.person] = trade
   @by_item.get_or_insert(trade.item, []).push(trade)
-  prove @takers(trade.item) == (old self).takers(trade.item) + [trade]
+  prove @trades_for(trade.item) == (old self).trades_for(trade.item) + [trade]
   prove every item: Text {
-    item == trade.item or @takers(item) == (old self).takers(item)
+    item == trade.item or @trades_for(item) == (old self).trades_for(item)
   }
 }
 
@@ -147,7 +149,7 @@ internal proof fn maps_agree(ledger: Ledger) {
   }
 
   claim every item: Text {
-    every trade in ledger.takers(item) {
+    every trade in ledger.trades_for(item) {
       trade.item == item and ledger.has(trade) and trade.circle < ledger.circles.size
     }
   }

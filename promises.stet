@@ -13,8 +13,8 @@ import ./misses { covers_choices }
 import ./outcome { Trade }
 import ./rules {
   fills_at_its_places, follows_rules, has_left, has_traded, holder_trades_first, is_allowed,
-  is_favorite, is_finished, is_first, is_gone, is_outcome, is_unheld, item_of, rank, reports, turn,
-  was_taken, winners, winners_hold_it,
+  is_favorite, is_finished, is_first, is_gone, is_outcome, is_unheld, item_of, rank, reports,
+  takers, takers_hold_it, turn, was_taken,
 }
 
 // 1. The spec's four promises.
@@ -71,8 +71,8 @@ pub proof fn every_move_was_asked_for(market: Market, person: Person) {
   require market.people.has(person)
   claim if reassign(market) returns outcome {
     got = outcome.holdings.get(person.name)
-    got == person.holds or any place, item in person.ranking {
-      got == item and every better in 0..place { person.holds != person.ranking[better] }
+    got == person.holds or any position, item in person.ranking {
+      got == item and every better in 0..position { person.holds != person.ranking[better] }
     }
   }
 

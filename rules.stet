@@ -50,13 +50,14 @@ internal spec fn item_of(ledger: Ledger, name: Text) -> Text? { ledger.by_person
 
 internal spec fn is_roster(market: Market, ledger: Ledger, item: Text, roster: Roster) -> Bool {
   roster.item == item
-    and roster.people == winners(ledger, item)
+    and roster.people == takers(ledger, item)
     and roster.free == market.places_of(item) - roster.people.size
     and roster.is_closed == market.closed.has(item)
 }
 
-internal spec fn winners(ledger: Ledger, item: Text) -> [Text] {
-  ledger.takers(item).map(trade => trade.person)
+// The people who have taken an item's places, in the order of their circles.
+internal spec fn takers(ledger: Ledger, item: Text) -> [Text] {
+  ledger.trades_for(item).map(trade => trade.person)
 }
 
 internal spec fn explains(
@@ -98,10 +99,10 @@ internal spec fn is_allowed(market: Market, ledger: Ledger, trade: Trade) -> Boo
 
 // Each person points at their favorite remaining item.
 internal spec fn is_favorite(market: Market, ledger: Ledger, person: Person, trade: Trade) -> Bool {
-  place = rank(person, trade.item)
-  place <= person.ranking.size
+  position = rank(person, trade.item)
+  position <= person.ranking.size
     and not market.is_closed_to(person, trade.item)
-    and every better in 0..place {
+    and every better in 0..position {
       is_gone(market, ledger, person, person.ranking[better], trade.circle)
     }
 }

@@ -100,7 +100,7 @@ fn Search.step(edit self, market: Market, edit holders: Holders) {
 
   // The path starts at the first person in priority.
   next = holders.first(market, @ledger, item) else @path[0]
-  if @joined_at[next] is some(start) { @close_circle(market, start) } else { @join(next) }
+  if @joined_at[next] is some(start) { @trade_circle(market, start) } else { @join(next) }
 }
 
 fn Search.has_traded(self, market: Market, person: Size) -> Bool {
@@ -141,7 +141,7 @@ fn Search.skip_gone(edit self, market: Market) {
     if market.turns_away(market.people[person], item) {
       own.add_closed(item)
     } else {
-      own.add_taken(@ledger.last_place(item) else break)
+      own.add_taken(@ledger.filling_trade(item) else break)
     }
 
     proof covers_one_more(market.people[person].ranking, market.closed, before, own)
@@ -149,7 +149,7 @@ fn Search.skip_gone(edit self, market: Market) {
 }
 
 // Gives everyone on the path from `start` on the item that they point at.
-fn Search.close_circle(edit self, market: Market, start: Size) {
+fn Search.trade_circle(edit self, market: Market, start: Size) {
   proved require @is_sound(market) and @leads_back(market, start)
   claim @is_sound(market) and @joined_at == old @joined_at and @path.size == start
   claim every name, _ in old @ledger.by_person { @ledger.by_person.has(name) }
@@ -164,7 +164,7 @@ fn Search.close_circle(edit self, market: Market, start: Size) {
   }
 
   spec made = trades
-  proof @is_closed(market, start, trades)
+  proof @forms_a_circle(market, start, trades)
   @ledger.record(trades)
   @path.truncate(start)
   proof stays_sound(market, old self, self, made)

@@ -181,7 +181,7 @@ proof fn Runs.gets_no_better(self, circle: Int, position: Int, trade: Trade) {
   maps_agree(@lied)
   if @lied.by_person.get(person.name) is some(again)
       and rank(person, again.item) < rank(person, trade.item) {
-    @same_winner(circle, again)
+    @same_taker(circle, again)
   }
 }
 
@@ -196,7 +196,7 @@ proof fn Runs.gains_no_trade(self, circle: Int, position: Int, again: Trade) {
 
   // Honest or not, they only get an item that they'd truly accept, and those all go to others.
   prove rank(person, again.item) <= person.ranking.size
-  if not has_traded(@real, person.name, circle) { @same_winner(circle, again) }
+  if not has_traded(@real, person.name, circle) { @same_taker(circle, again) }
 }
 
 spec fn position_of(market: Market, name: Text) -> Int {
@@ -204,17 +204,17 @@ spec fn position_of(market: Market, name: Text) -> Int {
 }
 
 // An item that filled before the circle is filled by the same people again.
-proof fn Runs.same_winner(self, circle: Int, again: Trade) {
+proof fn Runs.same_taker(self, circle: Int, again: Trade) {
   require @has_reached(circle) and @lied.has(again) and was_taken(@real, again.item, circle)
   claim has_traded(@real, again.person, circle)
 
   maps_agree(@real)
   maps_agree(@lied)
-  winners_hold_it(@real, again.item)
-  winners_hold_it(@lied, again.item)
+  takers_hold_it(@real, again.item)
+  takers_hold_it(@lied, again.item)
   fills_at_its_places(@market, @real, again.item)
   fills_at_its_places(@misreported, @lied, again.item)
-  fits_in(winners(@real, again.item), winners(@lied, again.item))
+  fits_in(takers(@real, again.item), takers(@lied, again.item))
 }
 
 // Someone who had left before the circle offers to nobody in the other run but whom they did then.
@@ -284,10 +284,10 @@ proof fn Runs.item_remains(self, circle: Int, time: Int, trade: Trade) {
   }
 
   if @lied.filled_by(trade.item) is some(last) and last.circle <= time {
-    @has_a_later_winner(circle, trade)
-    winners_hold_it(@lied, trade.item)
+    @has_a_later_taker(circle, trade)
+    takers_hold_it(@lied, trade.item)
     maps_agree(@lied)
-    if winners(@lied, trade.item).first_where(name => not has_traded(@real, name, circle))
+    if takers(@lied, trade.item).first_where(name => not has_traded(@real, name, circle))
         is some(name) {
       @takes_its_offerer(circle, time, trade, @lied.by_person[name])
     }
@@ -295,20 +295,20 @@ proof fn Runs.item_remains(self, circle: Int, time: Int, trade: Trade) {
 }
 
 // The earlier circles left a place for this trade, so their people alone can't fill its item.
-proof fn Runs.has_a_later_winner(self, circle: Int, trade: Trade) {
+proof fn Runs.has_a_later_taker(self, circle: Int, trade: Trade) {
   require @has_reached(circle) and @real.has(trade) and trade.circle == circle
   require @lied.filled_by(trade.item) is not none
-  claim any name in winners(@lied, trade.item) { not has_traded(@real, name, circle) }
+  claim any name in takers(@lied, trade.item) { not has_traded(@real, name, circle) }
 
-  winners_hold_it(@real, trade.item)
-  winners_hold_it(@lied, trade.item)
+  takers_hold_it(@real, trade.item)
+  takers_hold_it(@lied, trade.item)
   fills_at_its_places(@market, @real, trade.item)
   fills_at_its_places(@misreported, @lied, trade.item)
-  if every name in winners(@lied, trade.item) { has_traded(@real, name, circle) } {
-    fits_in(winners(@lied, trade.item), winners(@real, trade.item))
+  if every name in takers(@lied, trade.item) { has_traded(@real, name, circle) } {
+    fits_in(takers(@lied, trade.item), takers(@real, trade.item))
 
-    // Then both runs have the same winners, yet this one isn't from an earlier circle.
-    prove winners(@real, trade.item).has(trade.person)
+    // Then both runs have the same takers, yet this one isn't from an earlier circle.
+    prove takers(@real, trade.item).has(trade.person)
   }
 }
 

@@ -22,9 +22,9 @@ spec fn circle_of(ledger: Ledger, name: Text) -> Int {
 proof fn gets_best_remaining(market: Market, ledger: Ledger, person: Person) {
   require is_complete(market, ledger) and market.people.has(person)
 
-  spec place = rank(person, item_of(ledger, person.name))
-  claim place <= person.ranking.size and place <= rank(person, person.holds)
-  claim every better in 0..place {
+  spec position = rank(person, item_of(ledger, person.name))
+  claim position <= person.ranking.size and position <= rank(person, person.holds)
+  claim every better in 0..position {
     is_gone(market, ledger, person, person.ranking[better], circle_of(ledger, person.name))
   }
 
@@ -118,11 +118,11 @@ proof fn fits_in(names: [Text], all: [Text]) {
 
 proof fn counts_holders(market: Market, ledger: Ledger, outcome: Outcome, item: Text) {
   require is_run(market, ledger, outcome)
-  claim holders_of(outcome.holdings, item).size == ledger.takers(item).size
+  claim holders_of(outcome.holdings, item).size == ledger.trades_for(item).size
 
-  winners_hold_it(ledger, item)
-  fits_in(winners(ledger, item), holders_of(outcome.holdings, item))
-  fits_in(holders_of(outcome.holdings, item), winners(ledger, item))
+  takers_hold_it(ledger, item)
+  fits_in(takers(ledger, item), holders_of(outcome.holdings, item))
+  fits_in(holders_of(outcome.holdings, item), takers(ledger, item))
 }
 
 proof fn run_fills_missed_item(market: Market, outcome: Outcome, person: Person, item: Text) {
@@ -148,7 +148,7 @@ proof fn run_fills_roster(market: Market, outcome: Outcome, position: Size) {
         and is_right_roster(market, outcome, market.items[position], outcome.rosters[position])
     }
   } by {
-    winners_hold_it(ledger, market.items[position])
+    takers_hold_it(ledger, market.items[position])
     fills_at_its_places(market, ledger, market.items[position])
   }
 }
@@ -181,19 +181,19 @@ proof fn keeps_same_item(market: Market, ledger: Ledger, other: Map<Text, Text>,
   claim other.get(person.name) == item_of(ledger, person.name)
 
   gets_best_remaining(market, ledger, person)
-  place = rank(person, other.get(person.name))
-  if place < rank(person, item_of(ledger, person.name)) {
-    item = person.ranking[place]
-    winners_hold_it(ledger, item)
-    prove every name in winners(ledger, item) { other.get(name) == item } by {
+  position = rank(person, other.get(person.name))
+  if position < rank(person, item_of(ledger, person.name)) {
+    item = person.ranking[position]
+    takers_hold_it(ledger, item)
+    prove every name in takers(ledger, item) { other.get(name) == item } by {
       prove is_allowed(market, ledger, ledger.by_person[name])
-      if market.people.first_where(each => each.name == name) is some(winner) {
-        keeps_same_item(market, ledger, other, winner)
+      if market.people.first_where(each => each.name == name) is some(taker) {
+        keeps_same_item(market, ledger, other, taker)
       }
     }
 
     fills_at_its_places(market, ledger, item)
-    fits_in(winners(ledger, item), holders_of(other, item))
+    fits_in(takers(ledger, item), holders_of(other, item))
   }
 }
 
@@ -217,9 +217,10 @@ proof fn run_explains(market: Market, outcome: Outcome, person: Person) {
       prove every trade in explanation.missed {
         ledger.has(trade) and trade.circle < circle_of(ledger, person.name)
       } by {
-        place = rank(person, trade.item)
-        prove place < rank(person, item_of(ledger, person.name))
-        prove is_gone(market, ledger, person, person.ranking[place], circle_of(ledger, person.name))
+        position = rank(person, trade.item)
+        prove position < rank(person, item_of(ledger, person.name))
+        better = person.ranking[position]
+        prove is_gone(market, ledger, person, better, circle_of(ledger, person.name))
       }
     }
   }

@@ -4,8 +4,8 @@ part of rules
 // An item remains just while it has fewer takers than places.
 internal proof fn fills_at_its_places(market: Market, ledger: Ledger, item: Text) {
   require market.is_consistent() and follows_rules(market, ledger)
-  claim ledger.takers(item).size <= market.places_of(item)
-  claim (ledger.filled_by(item) is none) == (ledger.takers(item).size < market.places_of(item))
+  claim ledger.trades_for(item).size <= market.places_of(item)
+  claim (ledger.filled_by(item) is none) == (ledger.trades_for(item).size < market.places_of(item))
 }
 
 // Nobody's item goes before they do. While they stay, each of its places takes another of its
@@ -22,7 +22,7 @@ internal proof fn holder_trades_first(market: Market, ledger: Ledger, person: Pe
     holders = holder_names(market, item)
     prove ledger.has_in_order(item)
     maps_agree(ledger)
-    prove every trade in ledger.takers(item) {
+    prove every trade in ledger.trades_for(item) {
       trade.circle <= last.circle
         and holders.has(trade.offered_by)
         and ledger.by_person.get(trade.offered_by)?.circle == trade.circle
@@ -32,7 +32,7 @@ internal proof fn holder_trades_first(market: Market, ledger: Ledger, person: Pe
     }
 
     fills_at_its_places(market, ledger, item)
-    pigeonhole(ledger.takers(item), trade => trade.offered_by, holders)
+    pigeonhole(ledger.trades_for(item), trade => trade.offered_by, holders)
   }
 }
 
@@ -61,16 +61,16 @@ proof fn holders_fit(market: Market, item: Text, count: Int) {
   if count > 0 { holders_fit(market, item, count - 1) }
 }
 
-// An item's winners are just those who traded for it, once each.
-internal proof fn winners_hold_it(ledger: Ledger, item: Text) {
+// An item's takers are just those who traded for it, once each.
+internal proof fn takers_hold_it(ledger: Ledger, item: Text) {
   require ledger.is_indexed()
-  claim is_distinct(winners(ledger, item))
+  claim is_distinct(takers(ledger, item))
   claim every name: Text {
-    winners(ledger, item).has(name) == (item_of(ledger, name) == item)
+    takers(ledger, item).has(name) == (item_of(ledger, name) == item)
   }
 
   claim if ledger.filled_by(item) is some(last) {
-    every name in winners(ledger, item) { has_traded(ledger, name, last.circle + 1) }
+    every name in takers(ledger, item) { has_traded(ledger, name, last.circle + 1) }
   }
 
   maps_agree(ledger)

@@ -47,8 +47,8 @@ spec fn has_missed(market: Market, ledger: Ledger, person: Person, misses: Misse
   misses.count() <= person.ranking.size
     and covers_choices(person.ranking, market.closed, misses.trades, misses.closed)
     and (every trade in misses.trades { ledger.filled_by(trade.item) == trade })
-    and (every place in 0..misses.count() {
-      is_gone(market, ledger, person, person.ranking[place], ledger.circles.size)
+    and (every position in 0..misses.count() {
+      is_gone(market, ledger, person, person.ranking[position], ledger.circles.size)
     })
     and if ledger.by_person.get(person.name) is some(own) {
       rank(person, own.item) == misses.count()
@@ -129,7 +129,7 @@ spec fn Search.are_trades_from(self, market: Market, start: Int, trades: [Trade]
 }
 
 // The trades form a loop of people who haven't traded before, and items that have room.
-proof fn Search.is_closed(self, market: Market, start: Size, trades: [Trade]) {
+proof fn Search.forms_a_circle(self, market: Market, start: Size, trades: [Trade]) {
   require @is_sound(market) and @are_trades_from(market, start, trades)
   claim is_circle(trades, @ledger.circles.size)
   claim every trade in trades {

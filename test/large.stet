@@ -41,7 +41,7 @@ fn with_places(places: Int, take market: Market) -> Market {
 fn Shape.market(self, size: Size) -> Market {
   match self {
     :one_circle => market_of(size, n => (item(n), [item((n + 1) % size)]))
-    // Each waits for the next, so the circles close one at a time, from the far end of a long path.
+    // Each waits for the next, so the circles trade one at a time, from the far end of a long path.
     :long_chain => market_of(size, n => (item(n), [item(min(n + 1, size - 1))]))
     :one_wanted_item => market_of(size, _ => (none, [item(0)]))
     // Each circle needs a new first in priority.

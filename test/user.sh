@@ -124,26 +124,26 @@ pub fn seating_by_lying(market: Market, lies: [List<Text>]) -> Map<Text, Text> {
   reassign(lied).holdings
 }
 
-pub proof fn every_loser_learns_who_won(market: Market, person: Person, place: Size) {
-  require market.people.has(person) and place < person.ranking.size and market.closed.is_empty()
+pub proof fn every_loser_learns_who_won(market: Market, person: Person, position: Size) {
+  require market.people.has(person) and position < person.ranking.size and market.closed.is_empty()
   claim if reassign(market) returns outcome
-      and place < rank(person, outcome.holdings.get(person.name)) {
+      and position < rank(person, outcome.holdings.get(person.name)) {
     outcome.explanations.get(person.name) is some(explanation)
-      and explanation.missed.get(place) is some(trade)
-      and outcome.holdings.get(trade.person) == person.ranking[place]
+      and explanation.missed.get(position) is some(trade)
+      and outcome.holdings.get(trade.person) == person.ranking[position]
   }
 
   promises.every_miss_is_explained(market, person)
 }
 
-pub proof fn every_loser_learns_why(market: Market, person: Person, place: Size) {
-  require market.people.has(person) and place < person.ranking.size
+pub proof fn every_loser_learns_why(market: Market, person: Person, position: Size) {
+  require market.people.has(person) and position < person.ranking.size
 
-  spec item = person.ranking[place]
+  spec item = person.ranking[position]
   claim if reassign(market) returns outcome
-      and place < rank(person, outcome.holdings.get(person.name)) {
+      and position < rank(person, outcome.holdings.get(person.name)) {
     outcome.explanations.get(person.name) is some(explanation) and if market.closed.has(item) {
-      any choice in explanation.closed { choice.position == place and choice.item == item }
+      any choice in explanation.closed { choice.position == position and choice.item == item }
     } else {
       any trade in explanation.missed { outcome.holdings.get(trade.person) == item }
     }

@@ -185,17 +185,17 @@ test "an explanation says what was got, if it's closed, and where better choices
       lines[0] = "{trade} in circle {circle}{warning}."
     }
 
-    for place, item in person.ranking {
+    for position, item in person.ranking {
       if got == item { break }
       if market.closed.has(item) {
-        lines.push("  Choice {place + 1} is closed: {item}.")
+        lines.push("  Choice {position + 1} is closed: {item}.")
         continue
       }
 
       (trade, circle) = last_trade(outcome, each => each.item == item)
       lines.push(match places_of(market, item) {
-        1 => "  Choice {place + 1} went in circle {circle}: {trade}."
-        places => "  Choice {place + 1} filled its {places} places in circle {circle}: {trade}."
+        1 => "  Choice {position + 1} went in circle {circle}: {trade}."
+        places => "  Choice {position + 1} filled its {places} places in circle {circle}: {trade}."
       })
     }
 
