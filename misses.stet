@@ -8,7 +8,9 @@
 
 part proofs/misses
 
+import ./ledger { Ledger }
 import ./lines { one_line }
+import ./market { Market, Person }
 import ./outcome { ClosedChoice, Trade }
 
 // Both lists are best first.
@@ -21,6 +23,12 @@ internal fn Misses.add_taken(edit self, take trade: Frozen<Trade>) { @trades.pus
 
 internal fn Misses.add_closed(edit self, item: Str) {
   @closed.push(ClosedChoice { position: @count(), item })
+}
+
+// Whether these are a person's best choices, and each of the trades took its item's last place.
+internal spec fn Misses.are_true(self, market: Market, ledger: Ledger, person: Person) -> Bool {
+  covers_choices(person.ranking, market.closed, @trades, @closed)
+    and every trade in @trades { ledger.filled_by(trade.item) == trade }
 }
 
 // Whether the two lists share out the top of a ranking, in its order. Each closed item is listed

@@ -2,17 +2,15 @@
 
 import ./ledger { Ledger, maps_agree }
 import ./market { Market }
-import ./misses { Misses, covers_choices }
+import ./misses { Misses }
 import ./outcome { Explanation, Outcome, Roster }
 import ./rules { explains, follows_rules, is_allowed, is_roster, item_of, rank, reports }
 
 // Whether each person's misses are all that they ranked above what they got, and are true.
 internal spec fn lists_all_misses(market: Market, ledger: Ledger, misses: [Misses]) -> Bool {
   misses.size == market.people.size and every position, person in market.people {
-    own = misses[position]
-    own.count() == rank(person, item_of(ledger, person.name))
-      and covers_choices(person.ranking, market.closed, own.trades, own.closed)
-      and every trade in own.trades { ledger.filled_by(trade.item) == trade }
+    misses[position].are_true(market, ledger, person)
+      and misses[position].count() == rank(person, item_of(ledger, person.name))
   }
 }
 

@@ -11,7 +11,7 @@ import ./check { lists_priority }
 import ./holders { Holders }
 import ./ledger { Ledger, is_circle, maps_agree }
 import ./market { Market, Person }
-import ./misses { Misses, covers_choices, covers_one_more }
+import ./misses { Misses, covers_one_more }
 import ./outcome { Trade }
 import ./report { lists_all_misses }
 import ./rules {

@@ -45,8 +45,7 @@ spec fn Search.is_linked(self, market: Market) -> Bool {
 // These are a person's best choices, and why each is gone. Once they've traded, that's all of them.
 spec fn has_missed(market: Market, ledger: Ledger, person: Person, misses: Misses) -> Bool {
   misses.count() <= person.ranking.size
-    and covers_choices(person.ranking, market.closed, misses.trades, misses.closed)
-    and (every trade in misses.trades { ledger.filled_by(trade.item) == trade })
+    and misses.are_true(market, ledger, person)
     and (every position in 0..misses.count() {
       is_gone(market, ledger, person, person.ranking[position], ledger.circles.size)
     })
