@@ -186,8 +186,6 @@ pub proof fn staying_in_a_closed_item_is_explained(market: Market, person: Perso
       and explanation.stays_in_closed_item
         == (outcome.holdings.get(person.name) is some(item) and market.closed.has(item))
   }
-
-  every_miss_is_explained(market, person)
 }
 
 // Whatever the names, an explanation prints as one line, and one more for each missed choice.
@@ -197,8 +195,6 @@ pub proof fn no_name_adds_a_line(market: Market, person: Person) {
     outcome.explanations.get(person.name) is some(explanation)
       and has_lines("{explanation}", 1 + rank(person, outcome.holdings.get(person.name)))
   }
-
-  every_miss_is_explained(market, person)
 }
 
 // 5. The terms that the promises use.

@@ -117,7 +117,6 @@ proof fn Search.pointer_is_allowed(self, market: Market, start: Size, depth: Siz
   }
 
   @held_items_remain(market)
-  maps_agree(@ledger)
   if @choice(market, @path[depth]) is some(item) { fills_at_its_places(market, @ledger, item) }
 }
 
