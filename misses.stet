@@ -19,9 +19,15 @@ internal data Misses { trades: List<Frozen<Trade>> = [], closed: List<ClosedChoi
 // This is also the position of the person's next choice.
 internal fn Misses.count(self) -> Size { @trades.size + @closed.size }
 
-internal fn Misses.add_taken(edit self, take trade: Frozen<Trade>) { @trades.push(trade) }
+internal fn Misses.add_taken(edit self, take trade: Frozen<Trade>) {
+  claim @count() == (old self).count() + 1
+
+  @trades.push(trade)
+}
 
 internal fn Misses.add_closed(edit self, item: Str) {
+  claim @count() == (old self).count() + 1
+
   @closed.push(ClosedChoice { position: @count(), item })
 }
 
