@@ -13,8 +13,8 @@ import ./misses { covers_choices }
 import ./outcome { Trade }
 import ./rules {
   fills_at_its_places, follows_rules, has_left, has_traded, holder_trades_first, is_allowed,
-  is_favorite, is_finished, is_first, is_gone, is_outcome, is_unheld, item_of, rank, reports,
-  takers, takers_hold_it, turn, was_taken,
+  is_favorite, is_finished, is_gone, item_of, rank, reports, takers, takers_hold_it, turn,
+  was_taken,
 }
 
 // 1. The spec's four promises.
@@ -156,8 +156,8 @@ pub proof fn every_miss_is_explained(market: Market, person: Person) {
 
 // The next two are parts of that promise, for a caller who needs just one of them.
 
-// The reason for each missed choice is found at that choice's position, once the choices above it
-// that are in the other list are left out.
+// Each missed choice is in `closed` with its position, or else has a trade in `missed`. That
+// trade's position is the choice's, less one for each closed choice above it.
 pub proof fn every_miss_keeps_its_number(market: Market, person: Person) {
   require market.people.has(person)
   claim if reassign(market) returns outcome {
